@@ -1,0 +1,102 @@
+// The one core. It executes micro-operations, whichever decoder they came from.
+import ./alu { Outcome }
+import ./flags { Flags }
+import ./isa { Target }
+import ./memory { Memory }
+import ./op { Op }
+import ./registers { Register, Registers, can_name }
+
+// `pc` holds the current instruction set too, so assigning it is all that a crossing has to do.
+pub data Cpu { registers: Registers, flags: Flags = Flags {}, pc: Target, memory: Memory }
+
+// Where control went after an instruction.
+pub type Flow = onward | elsewhere | halted
+
+// The stack starts at the end of memory, and grows down.
+pub fn Cpu.new(take memory: Memory, entry: Target) -> Cpu {
+  var registers = Registers.new()
+  registers.set(:sp, u32(memory.bytes.size))
+  Cpu { registers, pc: entry, memory }
+}
+
+pub inline fn Cpu.execute(edit self, op: Op) -> Flow {
+  claim if fails { identical(self, old self) }
+
+  // The other set's own registers are untouched.
+  claim if op.stays_in_view(old @pc.isa) {
+    every register: Register {
+      can_name(old @pc.isa, register) or @registers.get(register) == (old @registers).get(register)
+    }
+  }
+
+  left = @registers.get(op.left)
+  operand = if op.right is some(right) { @registers.get(right) } else { op.constant }
+  address = left +% op.constant
+  match op.action {
+    :move => @registers.set(op.to, operand)
+    :move_top => @registers.set(op.to, (@registers.get(op.to) & 0xffff) | (op.constant <<% 16))
+    :read_lane => @registers.set(op.to, @registers.get_lane(op.left, op.lane))
+    :write_lane => @registers.set_lane(op.to, op.lane, u8.wrap(left))
+    :add => @keep(op, alu.add(left, operand, false))
+    :add_with_carry => @keep(op, alu.add(left, operand, @flags.carry(@pc.isa)))
+    :subtract => @keep(op, alu.subtract(left, operand, false))
+    :subtract_with_borrow => @keep(op, alu.subtract(left, operand, @flags.borrow(@pc.isa)))
+    :bit_and => @keep(op, alu.logical(left & operand))
+    :bit_or => @keep(op, alu.logical(left | operand))
+    :bit_xor => @keep(op, alu.logical(left ^ operand))
+    :shift_left => @keep(op, alu.shift_left(left, operand))
+    :shift_right => @keep(op, alu.shift_right(left, operand))
+    :shift_right_signed => @keep(op, alu.shift_right_signed(left, operand))
+    :multiply => @keep(op, alu.logical(left *% operand))
+    :compare => @flags = alu.subtract(left, operand, false).flags
+    :test_bits => @flags = alu.logical(left & operand).flags
+    :load => @registers.set(op.to, @memory.load32(address))
+    :load_byte => @registers.set(op.to, @memory.load8(address))
+    :load_lane => @registers.set_lane(op.to, op.lane, @memory.load8(address))
+    :store => @memory.store(address, @registers.get(op.to).le_bytes())
+    :store_lane => @memory.store(address, [@registers.get_lane(op.to, op.lane)])
+    :push => @push(operand)
+    :pop => {
+      value = @pop()
+      @registers.set(op.to, value)
+    }
+    :read_flags => @registers.set(op.to, @flags.status(@pc.isa))
+    :write_flags => @flags = Flags.from_status(operand, @pc.isa)
+    :jump => if @flags.meet(op.condition, @pc.isa) {
+      @pc = Target.from_bits(operand)
+      return :elsewhere
+    }
+    :call => {
+      @push(Target { isa: @pc.isa, address: op.next }.bits())
+      @pc = Target.from_bits(operand)
+      return :elsewhere
+    }
+    :return_from_call => {
+      @pc = Target.from_bits(@pop())
+      return :elsewhere
+    }
+    :nothing => {}
+    :halt => return :halted
+  }
+
+  @pc.address = op.next
+  :onward
+}
+
+inline fn Cpu.keep(edit self, op: Op, outcome: Outcome) {
+  @registers.set(op.to, outcome.value)
+  if op.sets_flags { @flags = outcome.flags }
+}
+
+inline fn Cpu.push(edit self, value: u32) {
+  top = @registers.get(:sp) -% 4
+  @memory.store(top, value.le_bytes())
+  @registers.set(:sp, top)
+}
+
+inline fn Cpu.pop(edit self) -> u32 {
+  top = @registers.get(:sp)
+  value = @memory.load32(top)
+  @registers.set(:sp, top + 4)
+  value
+}

@@ -1,0 +1,37 @@
+// The memory that holds both sets' code and data. It's little-endian, and data needn't be aligned.
+import ./fault { Problem }
+
+// Even the address just after the last instruction has to leave a branch target's top bit free.
+pub const max_memory_size = 0x7fff_ffff
+
+pub type MemorySize = Int where 0 <= it <= max_memory_size
+
+pub type Memory { pub readonly bytes: List<u8> } where bytes.size <= max_memory_size
+
+pub fn Memory.new(size: MemorySize) -> Memory { Memory { bytes: List.filled(size, u8(0)) } }
+
+pub fn Memory.load8(self, address: u32) -> u8 {
+  @bytes.get(address) else fail Problem.outside_memory(address)
+}
+
+pub fn Memory.load32(self, address: u32) -> u32 {
+  @bytes.le32(address) else fail Problem.outside_memory(address)
+}
+
+pub inline fn Memory.store(edit self, address: u32, contents: [u8]) {
+  claim fails == (address + contents.size > old @bytes.size)
+  claim if fails { identical(self, old self) }
+
+  end = Int(address) + contents.size
+  if end > @bytes.size { fail Problem.outside_memory(address) }
+  @bytes[address..end].copy_from(contents)
+}
+
+test "an access has to fit in memory whole" {
+  var memory = Memory.new(6)
+  memory.store(2, [1, 2, 3, 4])
+  expect memory.store(3, [9, 9, 9, 9]) fails :outside_memory(3)
+  expect memory.load32(2) == 0x0403_0201 and memory.load8(5) == 4
+  expect memory.load32(0xffff_ffff) fails :outside_memory(0xffff_ffff)
+  expect memory.load8(6) fails :outside_memory(6)
+}
