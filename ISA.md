@@ -1,0 +1,52 @@
+# The two instruction sets
+
+## What they share
+Registers are 32 bits wide, and arithmetic wraps. Memory is little-endian, and data needn't be aligned. An opcode that isn't listed here is illegal, and bits that an instruction doesn't use are ignored.
+
+### Registers
+| In the register file | The byte set's name | The word set's name |
+|-|-|-|
+| r0, r1, r2, r3 | `a`, `b`, `c`, `d`. Bits 0 to 7 are the lanes `al` to `dl`, and bits 8 to 15 are `ah` to `dh` | `r0` to `r3` |
+| sp | `sp` | `sp` |
+| x, y, z | `x`, `y`, `z` | None |
+| r4 to r14 | None | `r4` to `r14` |
+
+### Targets and calls
+A target is 32 bits: bit 31 is 0 for byte code and 1 for word code, and the rest is the address. Every jump, call and return goes to a target, so any of them can cross. A conditional jump crosses only if it's taken.
+
+A push subtracts 4 from sp and stores there. A call pushes the target of the next instruction, and a return pops one. `push sp` and `call sp` use sp's old value, and `pop sp` leaves the popped value in sp.
+
+### Flags
+| After | Zero, Negative | Overflow | Carry, to byte code | Carry, to word code | Subtracted |
+|-|-|-|-|-|-|
+| An addition | By the result | Signed overflow | Carried | Carried | 0 |
+| A subtraction or comparison | By the result | Signed overflow | Borrowed | Didn't borrow | 1 |
+| Other arithmetic | By the result | 0 | 0 | 0 | 0 |
+
+It doesn't matter which set did the arithmetic: in effect, a crossing inverts Carry if Subtracted is set. Moves, loads, stores and branches leave the flags alone. A shift uses the low five bits of its count.
+
+Each set can copy the flags to and from a register, as a status word whose other bits read as 0:
+
+| Bit of | Carry | Subtracted | Zero | Negative | Overflow |
+|-|-|-|-|-|-|
+| The byte set | 0 | 1 | 6 | 7 | 11 |
+| The word set | 29 | 27 | 30 | 31 | 28 |
+
+## The byte set
+Registers are numbered 0 to 7 in the order `a b c d x y z sp`, and lanes in the order `al bl cl dl ah bh ch dh`. A *pair* is a byte with the first operand's number in bits 4 to 6, and the second's in bits 0 to 2. A constant, an offset or a target takes four bytes.
+
+| Opcode | Followed by | Instruction |
+|-|-|-|
+| 01, 02, 03 | | `hlt`, `nop`, `ret` |
+| 04 | target | `call target` |
+| 10+r, 18+r | | `push r`, `pop r` |
+| 20+r, 28+r | | `jmp r`, `call r` |
+| 30+r, 38+r | | `getf r` reads the status word, and `setf r` writes it |
+| 40 to 4E | target | `jmp jo jno jb jae je jne jbe ja js jns jl jge jle jg`, as in `jb target` |
+| 50 to 5D | pair | `mov add adc sub sbb cmp and or xor test shl shr sar mul`, as in `add r, r` |
+| 60 to 6D | pair, constant | The same, as in `add r, constant` |
+| 70, 71 | pair, offset | `ld r, [r+offset]` and `st r, [r+offset]` move four bytes |
+| 72, 73 | pair, offset | `ld lane, [r+offset]` and `st lane, [r+offset]` move one |
+| 74, 75 | pair | `mov r, lane` extends with zeros, and `mov lane, r` takes the low byte |
+
+Arithmetic always sets the flags, and puts its result in the first operand, except for `cmp` (a subtraction) and `test` (an and). `adc` adds Carry, and `sbb` subtracts it. `jb` jumps if Carry is set, and `jbe` if Carry or Zero is.
