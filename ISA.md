@@ -50,3 +50,32 @@ Registers are numbered 0 to 7 in the order `a b c d x y z sp`, and lanes in the 
 | 74, 75 | pair | `mov r, lane` extends with zeros, and `mov lane, r` takes the low byte |
 
 Arithmetic always sets the flags, and puts its result in the first operand, except for `cmp` (a subtraction) and `test` (an and). `adc` adds Carry, and `sbb` subtracts it. `jb` jumps if Carry is set, and `jbe` if Carry or Zero is.
+
+## The word set
+An instruction is one word, at a multiple of 4. Registers are numbered 0 to 15, and sp is 15.
+
+| Bits 31 to 24 | 23 to 20 | 19 to 16 | 15 to 0 |
+|-|-|-|-|
+| Opcode | `rd` | `rn` | A signed constant `k`, or `rm` in bits 3 to 0 |
+
+In a branch, bit 23 is the target's set (1 for word code), and bits 22 to 0 are a signed distance in bytes from the branch itself. That reaches 4 MiB each way, and wraps within the 31 bits of an address.
+
+| Opcode | Instruction |
+|-|-|
+| 10, 11, 12 | `halt`, `nop`, `ret` |
+| 20, 21 | `push rd`, `pop rd` |
+| 22, 23 | `bx rd` jumps to the target in a register, and `blx rd` calls it |
+| 24, 25 | `mrs rd` reads the status word, and `msr rd` writes it |
+| 30 to 33 | `ldr str ldrb strb`, as in `ldr rd, [rn+k]`. `ldrb` extends with zeros |
+| 38, 39 | `mov rd, rm` and `mov rd, k` |
+| 3A | `movt rd, k` replaces the top half of rd. This k is unsigned |
+| 3C, 3D | `cmp rn, rm` and `cmp rn, k` |
+| 3E, 3F | `tst rn, rm` and `tst rn, k` |
+| 40 to 4A | `and eor orr add adc sub sbc mul lsl lsr asr`, as in `add rd, rn, rm` |
+| 50 to 5A | The same, setting the flags, as in `adds rd, rn, rm` |
+| 60 to 6A | The same with a constant, as in `add rd, rn, k` |
+| 70 to 7A | Both, as in `adds rd, rn, k` |
+| 80 to 8E | `beq bne bhs blo bmi bpl bvs bvc bhi bls bge blt bgt ble b`, as in `beq target` |
+| 8F | `bl target` calls |
+
+`adc` adds Carry, and `sbc` subtracts 1 if Carry is *clear*. `bhs` (or `bcs`) branches if Carry is set, `blo` (or `bcc`) if it's clear, and `bls` if it's clear or Zero is set.

@@ -1,0 +1,76 @@
+// A whole processor: it loads an image, and feeds the core from whichever decoder is selected.
+import ./core/cpu { Cpu }
+import ./core/fault { Fault, Problem }
+import ./core/flags { Flags }
+import ./core/isa { Target }
+import ./core/memory { Memory, MemorySize }
+import ./core/op { Op }
+import ./core/registers { Register }
+import ./sets/byte_set
+import ./sets/word_set
+
+pub const default_memory_size = 1 << 20
+
+pub type BadImage = no_header | too_large(image_size: Size, memory_size: Size)
+
+pub BadImage is Shown {
+  fn text(self) -> Text {
+    match self {
+      :no_header => "the image is too short to have a header"
+      :too_large(image_size, memory_size) =>
+        "the image has {image_size} bytes, but memory_size is {memory_size}"
+    }
+  }
+}
+
+pub type Stop = halted | paused
+
+pub type Machine { cpu: Cpu }
+
+// Copies an image to address 0 of a zeroed memory, ready to start at the image's entry target.
+pub fn Machine.new(image: [u8], memory_size: MemorySize = default_memory_size) -> Machine
+    fails BadImage {
+  entry = image.le32(0) else fail :no_header
+  var memory = Memory.new(memory_size)
+  memory.store(0, image) catch _ { fail :too_large(image.size, memory_size) }
+  Machine { cpu: Cpu.new(memory, Target.from_bits(entry)) }
+}
+
+// Runs until the program halts, or pauses after `max_instructions`. A halt or a fault leaves the
+// machine at that instruction.
+pub fn Machine.run(edit self, max_instructions: Size) -> Stop fails Fault {
+  for _ in 0..max_instructions {
+    flow = @cpu.execute(decode(@cpu.memory, @cpu.pc)) catch problem {
+      fail Fault { at: @cpu.pc, problem }
+    }
+
+    if flow is :halted { return :halted }
+  }
+
+  :paused
+}
+
+fn decode(memory: Memory, at: Target) -> Op {
+  match at.isa {
+    :byte => byte_set.decode(memory, at.address)
+    :word => word_set.decode(memory, at.address)
+  }
+}
+
+// The next instruction's address and set.
+pub fn Machine.pc(self) -> Target { @cpu.pc }
+
+pub fn Machine.flags(self) -> Flags { @cpu.flags }
+
+pub fn Machine.register(self, register: Register) -> u32 { @cpu.registers.get(register) }
+
+pub fn Machine.set_register(edit self, register: Register, value: u32) {
+  @cpu.registers.set(register, value)
+}
+
+pub fn Machine.memory(self) -> [u8] { @cpu.memory.bytes }
+
+// Writes data or code. It fails, and writes nothing, if the bytes don't all fit.
+pub fn Machine.write(edit self, address: u32, bytes: [u8]) fails Problem {
+  @cpu.memory.store(address, bytes)
+}
