@@ -1,0 +1,32 @@
+// What can be wrong with a line of assembly.
+
+pub type Mistake =
+  | no_isa
+  | unknown_instruction(Text)
+  | wrong_operands(Text)
+  | bad_operand(Text)
+  | foreign_register(Text)
+  | bad_label(Text)
+  | unknown_label(Text)
+  | defined_twice(Text)
+  | out_of_range(low: Int, high: Int)
+  | branch_too_far
+  | image_too_large
+
+pub Mistake is Shown {
+  fn text(self) -> Text {
+    match self {
+      :no_isa => "choose an instruction set first, with `.isa byte` or `.isa word`"
+      :unknown_instruction(name) => "there's no `{name}` in this instruction set"
+      :wrong_operands(name) => "`{name}` doesn't take these operands"
+      :bad_operand(text) => "can't read the operand `{text}`"
+      :foreign_register(name) => "only the other instruction set has the name `{name}`"
+      :bad_label(name) => "`{name}` can't be a label's name"
+      :unknown_label(name) => "there's no label `{name}`"
+      :defined_twice(name) => "`{name}` is defined twice"
+      :out_of_range(low, high) => "the number has to be from {low} to {high}"
+      :branch_too_far => "the target is out of a branch's reach, so put it in a register with `li`"
+      :image_too_large => "the image is larger than any memory"
+    }
+  }
+}

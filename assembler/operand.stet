@@ -1,0 +1,74 @@
+// Reads an instruction's operands.
+import ../core/isa { Isa }
+import ../core/registers { ByteLane, ByteRegister, Register }
+import ../sets/word_set
+import ./mistake { Mistake }
+
+// A register's or a lane's number in its own set.
+pub type Field = Int where 0 <= it < 16
+
+// A negative number is held in two's complement.
+pub type Operand = register(Field) | lane(Field) | value(u32) | memory(base: Field, offset: u32)
+
+const name_characters = ascii_set_where(c => c is 'a'..='z' | 'A'..='Z' | '0'..='9' | '_')
+const signs = ascii_set("+-")
+
+pub fn parse_operand(text: Str, isa: Isa, label_value: fn(Str) -> u32?) -> Operand fails Mistake {
+  if register_named(text, isa) is some(register) { return register }
+  opened = text.strip_prefix("[") else return :value(parse_value(text, label_value))
+  inside = opened.strip_suffix("]") else fail :bad_operand(text)
+  sign_at = inside.find_in(signs) else inside.size
+  name = inside[..sign_at].trim()
+  some(:register(base)) = register_named(name, isa) else {
+    is_foreign = is_register(name) and register_named(name, isa) is none
+    fail if is_foreign { Mistake.foreign_register(name) } else { Mistake.bad_operand(text) }
+  }
+
+  if sign_at == inside.size { return :memory(base, 0) }
+  offset = parse_value(inside[sign_at + 1..].trim(), label_value)
+  :memory(base, if inside[sign_at] == '-' { 0 -% offset } else { offset })
+}
+
+// Reads a label, or a number that fits in 32 bits with or without a sign.
+pub fn parse_value(text: Str, label_value: fn(Str) -> u32?) -> u32 fails Mistake {
+  if is_register(text) { fail :foreign_register(text) }
+  if is_label(text) { return label_value(text) else fail :unknown_label(text) }
+  u32.wrap(parse_number(text, -0x8000_0000, 0xffff_ffff))
+}
+
+pub fn parse_number(text: Str, low: Int, high: Int) -> Int fails Mistake {
+  claim if succeeds { low <= result <= high }
+
+  digits = text.trim_prefix("-")
+  parsed = if digits.strip_prefix("0x") is some(hex) {
+    hex.parse_digits(16)
+  } else {
+    digits.parse_digits(10)
+  }
+
+  magnitude = parsed else fail :bad_operand(text)
+  number = if text.starts_with("-") { -magnitude } else { magnitude }
+  if number < low or number > high { fail :out_of_range(low, high) }
+  number
+}
+
+// Both sets share the labels, so a label can't have the name of either one's register.
+pub fn is_label(text: Str) -> Bool {
+  text.size > 0
+    and not text[0].is_digit()
+    and text.skip(0, name_characters) == text.size
+    and not is_register(text)
+}
+
+fn is_register(name: Str) -> Bool { Isa.all.any(isa => register_named(name, isa) is not none) }
+
+fn register_named(name: Str, isa: Isa) -> Operand? {
+  match isa {
+    :byte => if ByteLane.from_name(name) is some(lane) {
+      :lane(Int(lane))
+    } else {
+      :register(Int(try ByteRegister.from_name(name)))
+    }
+    :word => :register(try word_set.view.find(try Register.from_name(name)))
+  }
+}
