@@ -79,3 +79,19 @@ In a branch, bit 23 is the target's set (1 for word code), and bits 22 to 0 are 
 | 8F | `bl target` calls |
 
 `adc` adds Carry, and `sbc` subtracts 1 if Carry is *clear*. `bhs` (or `bcs`) branches if Carry is set, `blo` (or `bcc`) if it's clear, and `bls` if it's clear or Zero is set.
+
+## Images
+An image is loaded at address 0, and the rest of memory is zeroed. Its first word is the entry target. At the start sp is the size of memory, and the other registers and the flags are 0.
+
+## Assembly
+A line may have a `label:`, then an instruction or a directive, and then a `; comment`. A value is a decimal number, a `0x` number, either of those after a `-`, or a label. An address is `[r]`, `[r+value]` or `[r-value]`.
+
+A label on an instruction is that instruction's target, with its set's bit, so a branch to it needs nothing more. A label on data is a plain address. A label can't have a register's name.
+
+| Write | To |
+|-|-|
+| `.isa byte`, `.isa word` | Choose the set of the instructions that follow. Word code is aligned with zeros. The processor only changes sets at a branch, so don't let one set's code run on into the other's |
+| `.entry value` | Set the entry target. Without it, the image starts at its first instruction |
+| `.u8 number, …`, `.u32 value, …` | Place data |
+| `.space number` | Place that many zero bytes |
+| `li rd, value` | Load any value in word code, with a `mov` and a `movt` |

@@ -2,6 +2,8 @@
 
 pub module
 
+import ./assembler/assembler
+import ./assembler/mistake
 import ./core/fault
 import ./core/flags
 import ./core/isa
@@ -21,3 +23,8 @@ pub type Flags = flags.Flags
 pub type Condition = flags.Condition
 pub type Fault = fault.Fault
 pub type Problem = fault.Problem
+pub type BadSource = assembler.BadSource
+pub type Mistake = mistake.Mistake
+
+// Makes an image from assembly that may mix both sets.
+pub fn assemble(source: Str) -> List<u8> fails BadSource { assembler.assemble(source) }

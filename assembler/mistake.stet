@@ -2,6 +2,8 @@
 
 pub type Mistake =
   | no_isa
+  | no_entry
+  | unknown_directive(Text)
   | unknown_instruction(Text)
   | wrong_operands(Text)
   | bad_operand(Text)
@@ -17,6 +19,8 @@ pub Mistake is Shown {
   fn text(self) -> Text {
     match self {
       :no_isa => "choose an instruction set first, with `.isa byte` or `.isa word`"
+      :no_entry => "the source has no instruction to start at, and no `.entry`"
+      :unknown_directive(name) => "there's no directive `{name}`"
       :unknown_instruction(name) => "there's no `{name}` in this instruction set"
       :wrong_operands(name) => "`{name}` doesn't take these operands"
       :bad_operand(text) => "can't read the operand `{text}`"

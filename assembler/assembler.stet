@@ -1,0 +1,127 @@
+// Assembles a source that mixes both instruction sets into one image. ISA.md gives the syntax.
+import ../core/isa { Isa, Target }
+import ../core/memory { max_memory_size }
+import ./encode
+import ./mistake { Mistake }
+import ./operand { is_label, parse_number, parse_operand, parse_value }
+
+const header_size = 4
+
+pub data BadSource { line: Int, mistake: Mistake }
+
+pub BadSource is Shown {
+  fn text(self) -> Text { "line {@line}: {@mistake}" }
+}
+
+// No size depends on a label, so one pass finds the labels and a second one uses them.
+pub fn assemble(source: Str) -> List<u8> fails BadSource {
+  draft = run_pass(source, none)
+  finished = run_pass(source, draft.labels)
+  finished.image
+}
+
+type Pass {
+  all_labels: Map<Text, u32>?,  // This is none in the first pass.
+  labels: Map<Text, u32> = Map(),
+  waiting_labels: Set<Text> = Set(),  // These get their value from whatever is placed next.
+  image: List<u8> = List.filled(header_size, u8(0)),
+  header: Map<Size, u32> = Map(),  // The targets that directives have set, by their addresses.
+  isa: Isa? = none,
+  first_instruction: Target? = none,
+}
+
+fn run_pass(source: Str, take all_labels: Map<Text, u32>?) -> Pass fails BadSource {
+  var pass = Pass { all_labels }
+  lines = source.lines()
+  for index, line in lines {
+    pass.read_line(line) catch mistake { fail BadSource { line: index + 1, mistake } }
+  }
+
+  pass.finish() catch mistake { fail BadSource { line: lines.size + 1, mistake } }
+  pass
+}
+
+fn Pass.read_line(edit self, line: Str) fails Mistake {
+  (code, _) = line.cut(';')
+  (before_colon, after_colon) = code.cut(':')
+  if after_colon is not none { @add_label(before_colon.trim()) }
+  words = (after_colon else code).words_n(2)
+  name = words.first() else return
+  operands: List<Str> = if words.get(1) is some(rest) {
+    rest.split(',').map(text => text.trim())
+  } else {
+    []
+  }
+
+  if name.starts_with(".") { @directive(name, operands) } else { @instruction(name, operands) }
+}
+
+fn Pass.add_label(edit self, name: Str) fails Mistake {
+  if not is_label(name) { fail :bad_label(name) }
+  if @labels.has(name) or @waiting_labels.has(name) { fail :defined_twice(name) }
+  @waiting_labels.add(name)
+}
+
+fn Pass.directive(edit self, name: Str, operands: [Str]) fails Mistake {
+  match (name, operands) {
+    (".isa", [text]) => @isa = some(Isa.from_name(text) else fail :bad_operand(text))
+    (".entry", [target]) => @set_header(0, @value(target), name)
+    (".u8", [_, ..]) => @place_data(operands.map(text => u8.wrap(parse_number(text, -128, 255))))
+    (".u32", [_, ..]) => for text in operands { @place_data(@value(text).le_bytes()) }
+    (".space", [text]) => {
+      size = parse_number(text, 0, max_memory_size - @image.size)
+      @bind_labels(u32(@image.size))
+      @image.grow_by(size, 0)
+    }
+    (".isa" | ".entry" | ".u8" | ".u32" | ".space", _) => fail :wrong_operands(name)
+    else => fail :unknown_directive(name)
+  }
+}
+
+fn Pass.instruction(edit self, mnemonic: Str, texts: [Str]) fails Mistake {
+  isa = @isa else fail :no_isa
+  if isa is :word {
+    @append(List.filled(@image.size.round_up(4) - @image.size, u8(0)))
+  }
+
+  at = Target { isa, address: u32(@image.size) }
+  if @first_instruction is none { @first_instruction = at }
+  @bind_labels(at.bits())
+  operands = texts.map(text => parse_operand(text, isa, name => @label_value(name)))
+  @append(encode.encode(mnemonic, operands, at))
+}
+
+fn Pass.place_data(edit self, bytes: [u8]) fails Mistake {
+  @bind_labels(u32(@image.size))
+  @append(bytes)
+}
+
+fn Pass.append(edit self, bytes: [u8]) fails Mistake {
+  if @image.size + bytes.size > max_memory_size { fail :image_too_large }
+  @image.extend(bytes)
+}
+
+fn Pass.bind_labels(edit self, value: u32) {
+  for name in replace(edit @waiting_labels, Set()) { @labels[name] = value }
+}
+
+fn Pass.set_header(edit self, address: Size, target: u32, name: Str) fails Mistake {
+  if @header.has(address) { fail :defined_twice(name) }
+  @header[address] = target
+}
+
+fn Pass.value(self, text: Str) -> u32 fails Mistake {
+  parse_value(text, name => @label_value(name))
+}
+
+// In the first pass, the current address stands in for a label that's still to come. It fits any
+// field that the label will fit.
+fn Pass.label_value(self, name: Str) -> u32? {
+  if @all_labels is some(all) { all.get(name) } else { @labels.get(name) else u32(@image.size) }
+}
+
+fn Pass.finish(edit self) fails Mistake {
+  @bind_labels(u32(@image.size))
+  if not @header.has(0) { @header[0] = (@first_instruction else fail :no_entry).bits() }
+  for address, target in @header { @image.store_le32(address, target) }
+}

@@ -1,0 +1,45 @@
+test "a label carries the set of the instruction that follows it, and one on data is an address" {
+  image = assemble("""
+    .u32 first, second, numbers, end
+    .isa byte
+    first: nop  ; A comment: not a label.
+    second:
+    .isa word
+      b first
+    numbers: .u8 1, -1
+      .space 3
+    end:
+    """)
+
+  start = u32(header_size + 16)
+  expect image.load_le32(0) == start
+  expect image[header_size..start].load_le32s(word => word)
+    == [start, 0x8000_0004 + start, start + 8, start + 13]
+  expect image[start..] == [0x02, 0, 0, 0, 0xfc, 0xff, 0x7f, 0x8e, 1, 0xff, 0, 0, 0]
+}
+
+test "the entry can be anywhere" {
+  image = assemble(".entry main\n.isa word\nnop\nmain:\tldr\tr0 , [ sp + 4 ] \r\nhalt ")
+  expect image.load_le32(0) == 0x8000_0004 + header_size
+}
+
+fn complaint(source: Str) -> Text {
+  _ = assemble(source) catch bad { return "{bad}" }
+  "accepted"
+}
+
+test complaint {
+  ""                    => "line 1: the source has no instruction to start at, and no `.entry`"
+  "nop"                 => "line 1: choose an instruction set first, with `.isa byte` or `.isa word`"
+  ".isa thumb"          => "line 1: can't read the operand `thumb`"
+  ".org 4"              => "line 1: there's no directive `.org`"
+  ".u32"                => "line 1: `.u32` doesn't take these operands"
+  ".u8 256"             => "line 1: the number has to be from -128 to 255"
+  ".isa byte\njmp away" => "line 2: there's no label `away`"
+  ".isa byte\nhalt"     => "line 2: there's no `halt` in this instruction set"
+  ".isa word\npush x"   => "line 2: only the other instruction set has the name `x`"
+  "r4: .u8 0"           => "line 1: `r4` can't be a label's name"
+  "top:\ntop:"          => "line 2: `top` is defined twice"
+  "top: .u8 0\ntop:"    => "line 2: `top` is defined twice"
+  ".entry 1\n.entry 2"  => "line 2: `.entry` is defined twice"
+}
