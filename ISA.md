@@ -32,6 +32,14 @@ Each set can copy the flags to and from a register, as a status word whose other
 | The byte set | 0 | 1 | 6 | 7 | 11 |
 | The word set | 29 | 27 | 30 | 31 | 28 |
 
+### Interrupts
+There are eight lines, and 0 is the most urgent. The host or an instruction raises one, and it stays pending until it's taken. Raising a line that's already pending does nothing more.
+
+Before each instruction, the most urgent pending line is taken, if interrupts are enabled and it's more urgent than any handler that's running. The core saves the next instruction's target and the flags in a frame of its own, which isn't in memory, and goes to the line's handler. An exit restores those two and enables interrupts. A handler has to save the registers that it uses.
+
+### Faults
+An illegal opcode, misaligned word code, an access outside memory, an interrupt whose handler is 0, and an exit outside any handler are faults. A fault stops the run at that instruction, with nothing changed, and is reported to the host.
+
 ## The byte set
 Registers are numbered 0 to 7 in the order `a b c d x y z sp`, and lanes in the order `al bl cl dl ah bh ch dh`. A *pair* is a byte with the first operand's number in bits 4 to 6, and the second's in bits 0 to 2. A constant, an offset or a target takes four bytes.
 
@@ -39,6 +47,8 @@ Registers are numbered 0 to 7 in the order `a b c d x y z sp`, and lanes in the 
 |-|-|-|
 | 01, 02, 03 | | `hlt`, `nop`, `ret` |
 | 04 | target | `call target` |
+| 05 | a byte | `int line` raises the line in its low three bits |
+| 06, 07, 08 | | `iret` exits a handler, `ei` enables interrupts and `di` disables them |
 | 10+r, 18+r | | `push r`, `pop r` |
 | 20+r, 28+r | | `jmp r`, `call r` |
 | 30+r, 38+r | | `getf r` reads the status word, and `setf r` writes it |
@@ -63,6 +73,8 @@ In a branch, bit 23 is the target's set (1 for word code), and bits 22 to 0 are 
 | Opcode | Instruction |
 |-|-|
 | 10, 11, 12 | `halt`, `nop`, `ret` |
+| 13, 14, 15 | `rfe` exits a handler, `mask` disables interrupts and `unmask` enables them |
+| 16 | `swi line` raises the line in bits 2 to 0 |
 | 20, 21 | `push rd`, `pop rd` |
 | 22, 23 | `bx rd` jumps to the target in a register, and `blx rd` calls it |
 | 24, 25 | `mrs rd` reads the status word, and `msr rd` writes it |
@@ -81,7 +93,7 @@ In a branch, bit 23 is the target's set (1 for word code), and bits 22 to 0 are 
 `adc` adds Carry, and `sbc` subtracts 1 if Carry is *clear*. `bhs` (or `bcs`) branches if Carry is set, `blo` (or `bcc`) if it's clear, and `bls` if it's clear or Zero is set.
 
 ## Images
-An image is loaded at address 0, and the rest of memory is zeroed. Its first word is the entry target. At the start sp is the size of memory, and the other registers and the flags are 0.
+An image is loaded at address 0, and the rest of memory is zeroed. Its first nine words are targets: the entry, and then the handlers of lines 0 to 7, which the program may change as it runs. At the start interrupts are enabled, sp is the size of memory, and the other registers and the flags are 0.
 
 ## Assembly
 A line may have a `label:`, then an instruction or a directive, and then a `; comment`. A value is a decimal number, a `0x` number, either of those after a `-`, or a label. An address is `[r]`, `[r+value]` or `[r-value]`.
@@ -92,6 +104,7 @@ A label on an instruction is that instruction's target, with its set's bit, so a
 |-|-|
 | `.isa byte`, `.isa word` | Choose the set of the instructions that follow. Word code is aligned with zeros. The processor only changes sets at a branch, so don't let one set's code run on into the other's |
 | `.entry value` | Set the entry target. Without it, the image starts at its first instruction |
+| `.vector line, value` | Set a line's handler |
 | `.u8 number, …`, `.u32 value, …` | Place data |
 | `.space number` | Place that many zero bytes |
 | `li rd, value` | Load any value in word code, with a `mov` and a `movt` |

@@ -6,6 +6,7 @@ import ./assembler/assembler
 import ./assembler/mistake
 import ./core/fault
 import ./core/flags
+import ./core/header
 import ./core/isa
 import ./core/memory
 import ./core/registers
@@ -21,6 +22,7 @@ pub type CodeAddress = isa.CodeAddress
 pub type Register = registers.Register
 pub type Flags = flags.Flags
 pub type Condition = flags.Condition
+pub type Line = header.Line
 pub type Fault = fault.Fault
 pub type Problem = fault.Problem
 pub type BadSource = assembler.BadSource

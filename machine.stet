@@ -1,7 +1,8 @@
 // A whole processor: it loads an image, and feeds the core from whichever decoder is selected.
-import ./core/cpu { Cpu }
+import ./core/cpu { Cpu, Flow }
 import ./core/fault { Fault, Problem }
 import ./core/flags { Flags }
+import ./core/header { Line, entry_address, header_size }
 import ./core/isa { Target }
 import ./core/memory { Memory, MemorySize }
 import ./core/op { Op }
@@ -30,24 +31,26 @@ pub type Machine { cpu: Cpu }
 // Copies an image to address 0 of a zeroed memory, ready to start at the image's entry target.
 pub fn Machine.new(image: [u8], memory_size: MemorySize = default_memory_size) -> Machine
     fails BadImage {
-  entry = image.le32(0) else fail :no_header
+  if image.size < header_size { fail :no_header }
   var memory = Memory.new(memory_size)
   memory.store(0, image) catch _ { fail :too_large(image.size, memory_size) }
-  Machine { cpu: Cpu.new(memory, Target.from_bits(entry)) }
+  Machine { cpu: Cpu.new(memory, Target.from_bits(image.load_le32(entry_address))) }
 }
 
 // Runs until the program halts, or pauses after `max_instructions`. A halt or a fault leaves the
 // machine at that instruction.
 pub fn Machine.run(edit self, max_instructions: Size) -> Stop fails Fault {
   for _ in 0..max_instructions {
-    flow = @cpu.execute(decode(@cpu.memory, @cpu.pc)) catch problem {
-      fail Fault { at: @cpu.pc, problem }
-    }
-
+    flow = @step() catch problem { fail Fault { at: @cpu.pc, problem } }
     if flow is :halted { return :halted }
   }
 
   :paused
+}
+
+fn Machine.step(edit self) -> Flow {
+  if @cpu.interrupts.due() is some(line) { @cpu.enter_interrupt(line) }
+  @cpu.execute(decode(@cpu.memory, @cpu.pc))
 }
 
 fn decode(memory: Memory, at: Target) -> Op {
@@ -56,6 +59,9 @@ fn decode(memory: Memory, at: Target) -> Op {
     :word => word_set.decode(memory, at.address)
   }
 }
+
+// Raises an interrupt, as a device would. It stays pending until the program can take it.
+pub fn Machine.raise(edit self, line: Line) { @cpu.interrupts.raise(line) }
 
 // The next instruction's address and set.
 pub fn Machine.pc(self) -> Target { @cpu.pc }

@@ -27,7 +27,7 @@ test "a fault says where it happened, and the run can go on once it's mended" {
 }
 
 test "an image needs a header, and has to fit" {
-  expect Machine.new([1, 2, 3]) fails :no_header
+  expect Machine.new([0; 35]) fails :no_header
   expect Machine.new([0; 65], 64) fails :too_large(65, 64)
   expect Machine.new([0; 64], 64).register(:sp) == 64
 }

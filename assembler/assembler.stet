@@ -1,11 +1,10 @@
 // Assembles a source that mixes both instruction sets into one image. ISA.md gives the syntax.
+import ../core/header { entry_address, header_size, line_count }
 import ../core/isa { Isa, Target }
 import ../core/memory { max_memory_size }
 import ./encode
 import ./mistake { Mistake }
 import ./operand { is_label, parse_number, parse_operand, parse_value }
-
-const header_size = 4
 
 pub data BadSource { line: Int, mistake: Mistake }
 
@@ -65,7 +64,11 @@ fn Pass.add_label(edit self, name: Str) fails Mistake {
 fn Pass.directive(edit self, name: Str, operands: [Str]) fails Mistake {
   match (name, operands) {
     (".isa", [text]) => @isa = some(Isa.from_name(text) else fail :bad_operand(text))
-    (".entry", [target]) => @set_header(0, @value(target), name)
+    (".entry", [target]) => @set_header(entry_address, @value(target), name)
+    (".vector", [number, target]) => {
+      line = parse_number(number, 0, line_count - 1)
+      @set_header(header.vector_address(line), @value(target), ".vector {line}")
+    }
     (".u8", [_, ..]) => @place_data(operands.map(text => u8.wrap(parse_number(text, -128, 255))))
     (".u32", [_, ..]) => for text in operands { @place_data(@value(text).le_bytes()) }
     (".space", [text]) => {
@@ -73,7 +76,7 @@ fn Pass.directive(edit self, name: Str, operands: [Str]) fails Mistake {
       @bind_labels(u32(@image.size))
       @image.grow_by(size, 0)
     }
-    (".isa" | ".entry" | ".u8" | ".u32" | ".space", _) => fail :wrong_operands(name)
+    (".isa" | ".entry" | ".vector" | ".u8" | ".u32" | ".space", _) => fail :wrong_operands(name)
     else => fail :unknown_directive(name)
   }
 }
@@ -122,6 +125,9 @@ fn Pass.label_value(self, name: Str) -> u32? {
 
 fn Pass.finish(edit self) fails Mistake {
   @bind_labels(u32(@image.size))
-  if not @header.has(0) { @header[0] = (@first_instruction else fail :no_entry).bits() }
+  if not @header.has(entry_address) {
+    @header[entry_address] = (@first_instruction else fail :no_entry).bits()
+  }
+
   for address, target in @header { @image.store_le32(address, target) }
 }

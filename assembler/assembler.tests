@@ -34,6 +34,8 @@ test complaint {
   ".isa thumb"          => "line 1: can't read the operand `thumb`"
   ".org 4"              => "line 1: there's no directive `.org`"
   ".u32"                => "line 1: `.u32` doesn't take these operands"
+  ".vector 8, 0"        => "line 1: the number has to be from 0 to 7"
+  ".isa byte\nint 8"    => "line 2: the number has to be from 0 to 7"
   ".u8 256"             => "line 1: the number has to be from -128 to 255"
   ".isa byte\njmp away" => "line 2: there's no label `away`"
   ".isa byte\nhalt"     => "line 2: there's no `halt` in this instruction set"

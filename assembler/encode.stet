@@ -1,4 +1,5 @@
 // Turns one instruction into bytes, from the same lists of instructions that the decoders use.
+import ../core/header { line_count }
 import ../core/isa { Target }
 import ../sets/byte_set
 import ../sets/word_set
@@ -24,9 +25,10 @@ fn encode_byte(mnemonic: Str, operands: [Operand]) -> List<u8> fails Mistake {
 }
 
 // Returns none if the operands aren't of this form.
-fn byte_code(opcode: u8, form: byte_set.Form, operands: [Operand]) -> List<u8>? {
+fn byte_code(opcode: u8, form: byte_set.Form, operands: [Operand]) -> List<u8>? fails Mistake {
   match (form, operands) {
     (:bare, []) => [opcode]
+    (:line, [:value(line)]) => [opcode, line_field(line)]
     (:register_in_opcode, [:register(number)]) => [opcode | u8(number)]
     (:target, [:value(target)]) => concat([[opcode], target.le_bytes()])
     (:register_register, [:register(first), :register(second)])
@@ -39,6 +41,11 @@ fn byte_code(opcode: u8, form: byte_set.Form, operands: [Operand]) -> List<u8>? 
         concat([[opcode, pair(first, base)], offset.le_bytes()])
     else => none
   }
+}
+
+fn line_field(line: u32) -> u8 fails Mistake {
+  if line >= line_count { fail :out_of_range(0, line_count - 1) }
+  u8(line)
 }
 
 fn pair(first: Field, second: Field) -> u8 { u8(first * 16 + second) }
@@ -66,6 +73,7 @@ fn encode_word(mnemonic: Str, operands: [Operand], at: Target) -> List<u8> fails
 fn word_fields(form: word_set.Form, operands: [Operand], at: Target) -> u32? fails Mistake {
   match (form, operands) {
     (:bare, []) => 0
+    (:line, [:value(line)]) => pack(0, 0, line_field(line))
     (:one_register, [:register(rd)]) => pack(rd, 0, 0)
     (:move_register, [:register(rd), :register(rm)]) => pack(rd, 0, u16(rm))
     (:move_constant, [:register(rd), :value(k)]) => pack(rd, 0, signed_half(k))

@@ -1,13 +1,22 @@
 // The one core. It executes micro-operations, whichever decoder they came from.
 import ./alu { Outcome }
+import ./fault { Problem }
 import ./flags { Flags }
+import ./header { Line, line_count }
+import ./interrupts { Frame, Interrupts }
 import ./isa { Target }
 import ./memory { Memory }
 import ./op { Op }
 import ./registers { Register, Registers, can_name }
 
 // `pc` holds the current instruction set too, so assigning it is all that a crossing has to do.
-pub data Cpu { registers: Registers, flags: Flags = Flags {}, pc: Target, memory: Memory }
+pub data Cpu {
+  registers: Registers,
+  flags: Flags = Flags {},
+  pc: Target,
+  memory: Memory,
+  interrupts: Interrupts = Interrupts.new(),
+}
 
 // Where control went after an instruction.
 pub type Flow = onward | elsewhere | halted
@@ -75,12 +84,31 @@ pub inline fn Cpu.execute(edit self, op: Op) -> Flow {
       @pc = Target.from_bits(@pop())
       return :elsewhere
     }
+    :raise_interrupt => @interrupts.raise(op.constant % line_count)
+    :enable_interrupts => @interrupts.is_enabled = true
+    :disable_interrupts => @interrupts.is_enabled = false
+    :exit_interrupt => {
+      frame = @interrupts.exit() else fail Problem.not_in_interrupt
+      @flags = frame.flags
+      @pc = frame.resume
+      return :elsewhere
+    }
     :nothing => {}
     :halt => return :halted
   }
 
   @pc.address = op.next
   :onward
+}
+
+pub fn Cpu.enter_interrupt(edit self, line: Line) {
+  claim if fails { identical(self, old self) }
+  claim @registers == old @registers
+
+  handler = @memory.load32(header.vector_address(line))
+  if handler == 0 { fail Problem.no_handler(line) }
+  @interrupts.enter(Frame { line, resume: @pc, flags: @flags })
+  @pc = Target.from_bits(handler)
 }
 
 inline fn Cpu.keep(edit self, op: Op, outcome: Outcome) {

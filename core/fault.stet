@@ -1,10 +1,13 @@
 // What can go wrong in the code that the processor runs.
+import ./header { Line }
 import ./isa { Target }
 
 pub type Problem =
   | illegal_instruction
   | misaligned_code      // Word code has to be at a multiple of 4.
   | outside_memory(u32)  // This holds the address at which the access began.
+  | no_handler(Line)
+  | not_in_interrupt
 
 // The instruction at `at` couldn't run, and changed nothing.
 pub data Fault { at: Target, problem: Problem }
@@ -15,6 +18,8 @@ pub Problem is Shown {
       :illegal_instruction => "illegal instruction"
       :misaligned_code => "the address isn't a multiple of 4"
       :outside_memory(address) => "an access at 0x{address.hex(4)} goes past the end of memory"
+      :no_handler(line) => "interrupt {line} has no handler"
+      :not_in_interrupt => "there's no interrupt to exit from"
     }
   }
 }

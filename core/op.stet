@@ -34,6 +34,10 @@ pub type Action =
   | jump         // Goes to the target in the operand, if the condition is met.
   | call         // Pushes the next instruction's target, and goes to the one in the operand.
   | return_from_call
+  | raise_interrupt  // Raises the line in the constant's low three bits.
+  | enable_interrupts
+  | disable_interrupts
+  | exit_interrupt
   | nothing
   | halt
 

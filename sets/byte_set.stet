@@ -10,6 +10,7 @@ import ../core/registers { ByteLane, ByteRegister, Register }
 pub table Form       | size: u32 {
   bare               | 1
   register_in_opcode | 1
+  line               | 2
   register_register  | 2
   register_lane      | 2
   lane_register      | 2
@@ -71,6 +72,10 @@ fn list_instructions() -> List<Instruction> {
     Instruction(0x02, "nop", :bare, :nothing),
     Instruction(0x03, "ret", :bare, :return_from_call),
     Instruction(0x04, "call", :target, :call),
+    Instruction(0x05, "int", :line, :raise_interrupt),
+    Instruction(0x06, "iret", :bare, :exit_interrupt),
+    Instruction(0x07, "ei", :bare, :enable_interrupts),
+    Instruction(0x08, "di", :bare, :disable_interrupts),
     Instruction(0x10, "push", :register_in_opcode, :push),
     Instruction(0x18, "pop", :register_in_opcode, :pop),
     Instruction(0x20, "jmp", :register_in_opcode, :jump),
@@ -126,6 +131,7 @@ pub fn decode(memory: Memory, address: CodeAddress) -> Op {
   match instruction.form {
     :bare => op
     :register_in_opcode => Op { ..op, to: register(opcode), right: register(opcode) }
+    :line => Op { ..op, constant: code[1] }
     :target => Op { ..op, constant: code.load_le32(1) }
     :register_register => {
       to = register(code[1] >> 4)

@@ -9,6 +9,7 @@ import ../core/registers { Register }
 // Which of a word's fields an instruction uses.
 pub type Form =
   | bare
+  | line
   | one_register
   | move_register
   | move_constant
@@ -92,6 +93,10 @@ fn list_instructions() -> List<Instruction> {
     Instruction(0x10, "halt", :bare, :halt),
     Instruction(0x11, "nop", :bare, :nothing),
     Instruction(0x12, "ret", :bare, :return_from_call),
+    Instruction(0x13, "rfe", :bare, :exit_interrupt),
+    Instruction(0x14, "mask", :bare, :disable_interrupts),
+    Instruction(0x15, "unmask", :bare, :enable_interrupts),
+    Instruction(0x16, "swi", :line, :raise_interrupt),
     Instruction(0x20, "push", :one_register, :push),
     Instruction(0x21, "pop", :one_register, :pop),
     Instruction(0x22, "bx", :one_register, :jump),
@@ -168,7 +173,7 @@ pub fn decode(memory: Memory, address: CodeAddress) -> Op {
       ..op,
       constant: u32.wrap(i16.wrap(word)),
     }
-    :move_top => Op { ..op, constant: word & 0xffff }
+    :line | :move_top => Op { ..op, constant: word & 0xffff }
     :branch => Op { ..op, constant: branch_target(word, address).bits() }
   }
 }
