@@ -2,6 +2,7 @@
 
 pub module
 
+import arrays
 import ./assembler/assembler
 import ./assembler/mistake
 import ./core/fault
@@ -10,7 +11,8 @@ import ./core/header
 import ./core/isa
 import ./core/memory
 import ./core/registers
-import ./machine
+import ./core/tally
+import ./machine { default_memory_size }
 
 pub type Machine = machine.Machine
 pub type Stop = machine.Stop
@@ -23,10 +25,51 @@ pub type Register = registers.Register
 pub type Flags = flags.Flags
 pub type Condition = flags.Condition
 pub type Line = header.Line
+pub type Tally = tally.Tally
+pub type Cause = tally.Cause
+pub type Prices = tally.Prices
 pub type Fault = fault.Fault
 pub type Problem = fault.Problem
 pub type BadSource = assembler.BadSource
 pub type Mistake = mistake.Mistake
+
+pub data Options {
+  arguments: [u32; 4] = [0; 4],  // These start in r0 to r3, which byte code calls a to d.
+  memory_size: MemorySize = default_memory_size,
+  prices: Prices = Prices {},
+}
+
+pub data Report {
+  results: [u32; 4],  // r0 to r3, as they were at the halt.
+  tally: Tally,
+  crossing_cycles: i128,
+}
+
+pub data StillRunning { max_instructions: Size }
+
+pub StillRunning is Shown {
+  fn text(self) -> Text {
+    "the program didn't halt within max_instructions ({@max_instructions})"
+  }
+}
+
+const shared_registers: [Register; 4] = [:r0, :r1, :r2, :r3]
+
+// Runs an image until it halts. To raise interrupts or look at memory, use a Machine.
+pub fn run(image: [u8], max_instructions: Size, options: Options = Options {}) -> Report
+    fails BadImage | Fault | StillRunning {
+  var processor = Machine.new(image, options.memory_size)
+  for index, register in shared_registers {
+    processor.set_register(register, options.arguments[index])
+  }
+
+  if processor.run(max_instructions) is :paused { fail StillRunning { max_instructions } }
+  Report {
+    results: arrays.map(shared_registers, register => processor.register(register)),
+    tally: processor.tally(),
+    crossing_cycles: processor.tally().crossing_cycles(options.prices),
+  }
+}
 
 // Makes an image from assembly that may mix both sets.
 pub fn assemble(source: Str) -> List<u8> fails BadSource { assembler.assemble(source) }

@@ -7,6 +7,7 @@ import ./core/isa { Target }
 import ./core/memory { Memory, MemorySize }
 import ./core/op { Op }
 import ./core/registers { Register }
+import ./core/tally { Tally, count_instructions }
 import ./sets/byte_set
 import ./sets/word_set
 
@@ -50,7 +51,10 @@ pub fn Machine.run(edit self, max_instructions: Size) -> Stop fails Fault {
 
 fn Machine.step(edit self) -> Flow {
   if @cpu.interrupts.due() is some(line) { @cpu.enter_interrupt(line) }
-  @cpu.execute(decode(@cpu.memory, @cpu.pc))
+  isa = @cpu.pc.isa
+  flow = @cpu.execute(decode(@cpu.memory, @cpu.pc))
+  if flow is not :halted { count_instructions(edit @cpu.tally, isa, 1) }
+  flow
 }
 
 fn decode(memory: Memory, at: Target) -> Op {
@@ -65,6 +69,8 @@ pub fn Machine.raise(edit self, line: Line) { @cpu.interrupts.raise(line) }
 
 // The next instruction's address and set.
 pub fn Machine.pc(self) -> Target { @cpu.pc }
+
+pub fn Machine.tally(self) -> Tally { @cpu.tally }
 
 pub fn Machine.flags(self) -> Flags { @cpu.flags }
 

@@ -8,6 +8,7 @@ import ./isa { Target }
 import ./memory { Memory }
 import ./op { Op }
 import ./registers { Register, Registers, can_name }
+import ./tally { Cause, Tally, count_crossing }
 
 // `pc` holds the current instruction set too, so assigning it is all that a crossing has to do.
 pub data Cpu {
@@ -16,6 +17,7 @@ pub data Cpu {
   pc: Target,
   memory: Memory,
   interrupts: Interrupts = Interrupts.new(),
+  tally: Tally = tally.empty(),
 }
 
 // Where control went after an instruction.
@@ -72,16 +74,16 @@ pub inline fn Cpu.execute(edit self, op: Op) -> Flow {
     :read_flags => @registers.set(op.to, @flags.status(@pc.isa))
     :write_flags => @flags = Flags.from_status(operand, @pc.isa)
     :jump => if @flags.meet(op.condition, @pc.isa) {
-      @pc = Target.from_bits(operand)
+      @go_to(Target.from_bits(operand), :jump)
       return :elsewhere
     }
     :call => {
       @push(Target { isa: @pc.isa, address: op.next }.bits())
-      @pc = Target.from_bits(operand)
+      @go_to(Target.from_bits(operand), :call)
       return :elsewhere
     }
     :return_from_call => {
-      @pc = Target.from_bits(@pop())
+      @go_to(Target.from_bits(@pop()), :return_from_call)
       return :elsewhere
     }
     :raise_interrupt => @interrupts.raise(op.constant % line_count)
@@ -90,7 +92,7 @@ pub inline fn Cpu.execute(edit self, op: Op) -> Flow {
     :exit_interrupt => {
       frame = @interrupts.exit() else fail Problem.not_in_interrupt
       @flags = frame.flags
-      @pc = frame.resume
+      @go_to(frame.resume, :interrupt_exit)
       return :elsewhere
     }
     :nothing => {}
@@ -108,7 +110,15 @@ pub fn Cpu.enter_interrupt(edit self, line: Line) {
   handler = @memory.load32(header.vector_address(line))
   if handler == 0 { fail Problem.no_handler(line) }
   @interrupts.enter(Frame { line, resume: @pc, flags: @flags })
-  @pc = Target.from_bits(handler)
+  @go_to(Target.from_bits(handler), :interrupt)
+}
+
+// This is the only place where the decoder changes.
+inline fn Cpu.go_to(edit self, target: Target, cause: Cause) {
+  claim identical(self, Cpu { ..old self, pc: target, tally: @tally })
+
+  if target.isa != @pc.isa { count_crossing(edit @tally, target.isa, cause, @flags) }
+  @pc = target
 }
 
 inline fn Cpu.keep(edit self, op: Op, outcome: Outcome) {

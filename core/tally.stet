@@ -1,0 +1,53 @@
+// Counts what a run did, and works out what its crossings cost.
+import ./flags { Flags }
+import ./isa { Isa }
+
+// What moved control.
+pub type Cause = jump | call | return_from_call | interrupt | interrupt_exit
+
+// The cycles that a crossing stalls for. By default the byte decoder takes longer to refill, since
+// it has to find where its instructions end.
+pub data Prices { into_byte: u32 = 3, into_word: u32 = 2, flag_translation: u32 = 1 }
+
+const cause_count = Cause.all.size
+
+pub type Tally {
+  instruction_counts: [Int; 2] = [0; 2],
+  crossing_counts: [[Int; cause_count]; 2] = [[0; cause_count]; 2],
+
+  // The crossings at which the two sets saw opposite carries.
+  pub readonly flag_translations: Int = 0,
+}
+
+pub Tally is Equal
+
+pub fn empty() -> Tally { Tally {} }
+
+// The instructions that a set has completed. A halt or a fault isn't one.
+pub fn Tally.instructions(self, isa: Isa) -> Int { @instruction_counts[Int(isa)] }
+
+pub fn Tally.crossings(self, into: Isa, cause: Cause) -> Int {
+  @crossing_counts[Int(into)][Int(cause)]
+}
+
+pub fn Tally.crossings_into(self, isa: Isa) -> i128 {
+  var total: i128 = 0
+  for count in @crossing_counts[Int(isa)] { total += count }
+  total
+}
+
+pub fn Tally.crossing_cycles(self, prices: Prices = Prices {}) -> i128 {
+  @crossings_into(:byte) * prices.into_byte
+    + @crossings_into(:word) * prices.into_word
+    + i128(@flag_translations) * prices.flag_translation
+}
+
+// These two aren't methods, so that the package's users don't get them with the type.
+pub fn count_instructions(edit tally: Tally, isa: Isa, count: Size) {
+  tally.instruction_counts[Int(isa)] += count
+}
+
+pub fn count_crossing(edit tally: Tally, into: Isa, cause: Cause, flags: Flags) {
+  tally.crossing_counts[Int(into)][Int(cause)] += 1
+  tally.flag_translations += Int(flags.carry(:byte) != flags.carry(:word))
+}
