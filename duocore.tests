@@ -37,7 +37,9 @@ test "the caller sets the prices" {
 
   prices = Prices { into_byte: 100, into_word: 10, flag_translation: 1 }
   report = run(image, 99, Options { prices })
-  expect report.crossing_cycles == 122
+
+  // The comparison is translated for the handler, but not when it's restored.
+  expect report.crossing_cycles == 121
   expect Cause.all.map(cause => report.tally.crossings(:word, cause)) == [1, 0, 0, 1, 0]
   expect Cause.all.map(cause => report.tally.crossings(:byte, cause)) == [0, 0, 0, 0, 1]
 }

@@ -15,7 +15,7 @@ pub type Tally {
   instruction_counts: [Int; 2] = [0; 2],
   crossing_counts: [[Int; cause_count]; 2] = [[0; cause_count]; 2],
 
-  // The crossings at which the two sets saw opposite carries.
+  // The crossings that handed over a subtraction's flags, and so inverted the carry.
   pub readonly flag_translations: Int = 0,
 }
 
@@ -49,5 +49,7 @@ pub fn count_instructions(edit tally: Tally, isa: Isa, count: Size) {
 
 pub fn count_crossing(edit tally: Tally, into: Isa, cause: Cause, flags: Flags) {
   tally.crossing_counts[Int(into)][Int(cause)] += 1
-  tally.flag_translations += Int(flags.carry(:byte) != flags.carry(:word))
+
+  // An interrupt's exit gives a set its own flags back, so there's nothing to translate.
+  if cause is not :interrupt_exit { tally.flag_translations += Int(flags.from_subtraction) }
 }

@@ -1,0 +1,218 @@
+// Runs random images on the package and on the model, and compares all that can be seen.
+import duocore { Cause, Isa, Machine, Register }
+import random { Rng }
+import ./model { Model, Status }
+
+// An image is a header and then stretches of code, which alternate between the sets. Memory is so
+// small that many stores land on code.
+const memory_size = 515
+const code_start = 64
+const stretch_size = 40
+const stretch_count = 8
+
+const byte_opcodes = [
+  (0x02, 0x08),
+  (0x10, 0x1e),
+  (0x20, 0x3f),
+  (0x40, 0x4e),
+  (0x50, 0x5d),
+  (0x50, 0x5d),
+  (0x60, 0x6d),
+  (0x70, 0x75),
+]
+
+const word_opcodes = [
+  (0x11, 0x16),
+  (0x20, 0x25),
+  (0x30, 0x33),
+  (0x38, 0x3f),
+  (0x40, 0x4a),
+  (0x50, 0x5a),
+  (0x60, 0x6a),
+  (0x70, 0x7a),
+  (0x80, 0x8f),
+  (0x80, 0x8f),
+]
+
+fn any_target(edit rng: Rng) -> u32 {
+  stretch = rng.below(stretch_count)
+  target = u32(stretch % 2 * 0x8000_0000 + code_start + stretch * stretch_size)
+  if rng.chance(0.03) { target ^ 0x8000_0000 } else { target }
+}
+
+fn any_value(edit rng: Rng) -> u32 {
+  match rng.below(8) {
+    0 => u32.wrap(rng.next())
+    1 => u32.wrap(rng.below(2) * 0x8000_0000 + rng.below(3) - 1)
+    2 | 3 | 4 => any_target(edit rng)
+    else => u32(rng.below(memory_size))
+  }
+}
+
+fn any_opcode(edit rng: Rng, ranges: [(Int, Int)]) -> u8 {
+  (first, last) = if rng.chance(0.02) { (0, 255) } else { ranges[rng.below(ranges.size)] }
+  u8(first + rng.below(last - first + 1))
+}
+
+fn byte_instruction(edit rng: Rng, opcode: u8) -> List<u8> {
+  pair = u8.wrap(rng.next())
+  match opcode {
+    0x04 | 0x40..=0x4e => concat([[opcode], any_target(edit rng).le_bytes()])
+    0x05 | 0x50..=0x5d | 0x74 | 0x75 => [opcode, pair]
+    0x60..=0x6d => concat([[opcode, pair], any_value(edit rng).le_bytes()])
+    0x70..=0x73 => concat([[opcode, pair], u32.wrap(rng.below(64) - 16).le_bytes()])
+    else => [opcode]
+  }
+}
+
+fn word_instruction(edit rng: Rng, opcode: u8, address: u32) -> List<u8> {
+  var fields = u32(rng.below(1 << 24))
+  if opcode is 0x80..=0x8f {
+    target = any_target(edit rng)
+    fields = ((target >> 31) << 23) | ((target -% address) & 0x7f_ffff)
+  } else if rng.chance(0.8) {
+    fields = (fields & 0xff_0000) | u32(u16.wrap(rng.below(64) - 16))
+  }
+
+  concat([fields.le_bytes()[..3], [opcode]])
+}
+
+fn any_jump(edit rng: Rng, is_word: Bool, address: u32) -> List<u8> {
+  if is_word { word_instruction(edit rng, 0x8e, address) } else { byte_instruction(edit rng, 0x40) }
+}
+
+fn any_image(edit rng: Rng) -> List<u8> {
+  var image = List<u8>()
+  while image.size < code_start { image.put_le32(any_target(edit rng)) }
+  for stretch in 0..stretch_count {
+    (end, is_word) = (image.size + stretch_size, stretch % 2 == 1)
+    while image.size + 11 <= end {
+      image.extend(
+        if is_word {
+          word_instruction(edit rng, any_opcode(edit rng, word_opcodes), u32(image.size))
+        } else {
+          byte_instruction(edit rng, any_opcode(edit rng, byte_opcodes))
+        }
+      )
+    }
+
+    image.extend(any_jump(edit rng, is_word, u32(image.size)))
+    image.grow_to(end, 0)
+  }
+
+  image
+}
+
+data Pair { machine: Machine, plain: Model }
+
+fn Pair.new(image: [u8]) -> Pair {
+  memory = image + List.filled(memory_size - image.size, u8(0))
+  Pair { machine: Machine.new(image, memory_size), plain: Model { memory, pc: image.load_le32(0) } }
+}
+
+fn Pair.refill_registers(edit self, edit rng: Rng) {
+  for number, register in Register.all {
+    value = if register is :sp { u32(memory_size - rng.below(9)) } else { any_value(edit rng) }
+    @machine.set_register(register, value)
+    if number < 16 { @plain.word_registers[number] = value }
+    if byte_view.find(register) is some(index) { @plain.byte_registers[index] = value }
+  }
+}
+
+const byte_view: [Register; 8] = [:r0, :r1, :r2, :r3, :x, :y, :z, :sp]
+
+// Returns whether the program can go on.
+fn Pair.run(edit self, count: Size) -> Bool {
+  ending = "{@machine.run(count)}" catch fault {
+    expect fault.at == @machine.pc()
+    "{fault.problem}"
+  }
+
+  expect ending == run_model(edit @plain, count)
+  @expect_same()
+  ending == "paused"
+}
+
+fn run_model(edit plain: Model, count: Size) -> Text {
+  for _ in 0..count {
+    is_running = plain.step() catch problem { return "{problem}" }
+    if not is_running { return "halted" }
+  }
+
+  "paused"
+}
+
+fn Pair.expect_same(self) {
+  (flags, tally) = (@machine.flags(), @machine.tally())
+  expect @machine.pc().bits() == @plain.pc and @machine.memory() == @plain.memory
+  expect @plain.status == Status {
+    z: flags.zero,
+    n: flags.negative,
+    v: flags.overflow,
+    c: flags.carry(@machine.pc().isa),
+    s: flags.from_subtraction,
+  }
+
+  for number, register in Register.all {
+    expected = match byte_view.find(register) {
+      some(index) if number >= 16 or not @plain.is_word() => @plain.byte_registers[index]
+      else => @plain.word_registers[number]
+    }
+
+    expect @machine.register(register) == expected
+  }
+
+  expect tally.flag_translations == @plain.translations
+  for index, isa in Isa.all {
+    expect tally.instructions(isa) == @plain.instructions[index]
+    expect Cause.all.map(cause => tally.crossings(isa, cause)) == @plain.crossings[index]
+  }
+}
+
+test "random images run as they do on the model" (seed: u64) {
+  var rng = random.new(seed)
+  for _ in 0..20 {
+    var pair = Pair(any_image(edit rng))
+    pair.refill_registers(edit rng)
+    for _ in 0..40 {
+      if rng.chance(0.2) {
+        line = rng.below(8)
+        pair.machine.raise(line)
+        pair.plain.pending[line] = true
+      }
+
+      if pair.run(rng.below(if rng.chance(0.3) { 60 } else { 4 })) { continue }
+
+      // To get past a halt or a fault, the host overwrites that instruction with a jump.
+      at = pair.machine.pc()
+      patch = any_jump(edit rng, at.isa is :word, at.address)
+      pair.machine.write(at.address, patch) catch _ { break }
+      pair.plain.memory[at.address..patch.size + at.address].copy_from(patch)
+      pair.refill_registers(edit rng)
+    }
+  }
+}
+
+test "every opcode does what the model does" (seed: u64) {
+  var rng = random.new(seed)
+  var image = any_image(edit rng)
+  for number in 0..512 {
+    (opcode, is_word) = (u8(number / 2), number % 2 == 1)
+
+    // The first instruction sets the flags from r0.
+    code = if is_word {
+      [0, 0, 0, 0x25] + word_instruction(edit rng, opcode, code_start + 4)
+    } else {
+      [0x38] + byte_instruction(edit rng, opcode)
+    }
+
+    image.store_le32(0, u32(Int(is_word) * 0x8000_0000 + code_start))
+    image[code_start..code_start + code.size].copy_from(code)
+    var pair = Pair(image)
+    pair.refill_registers(edit rng)
+    status = u32.wrap(rng.next())
+    pair.machine.set_register(:r0, status)
+    (pair.plain.byte_registers[0], pair.plain.word_registers[0]) = (status, status)
+    _ = pair.run(2)
+  }
+}
