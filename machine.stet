@@ -5,11 +5,9 @@ import ./core/flags { Flags }
 import ./core/header { Line, entry_address, header_size }
 import ./core/isa { Target }
 import ./core/memory { Memory, MemorySize }
-import ./core/op { Op }
 import ./core/registers { Register }
-import ./core/tally { Tally, count_instructions }
-import ./sets/byte_set
-import ./sets/word_set
+import ./core/tally { Tally }
+import ./sets/block_cache { BlockCache }
 
 pub const default_memory_size = 1 << 20
 
@@ -27,7 +25,7 @@ pub BadImage is Shown {
 
 pub type Stop = halted | paused
 
-pub type Machine { cpu: Cpu }
+pub type Machine { cpu: Cpu, cache: BlockCache = BlockCache.new() }
 
 // Copies an image to address 0 of a zeroed memory, ready to start at the image's entry target.
 pub fn Machine.new(image: [u8], memory_size: MemorySize = default_memory_size) -> Machine
@@ -41,27 +39,20 @@ pub fn Machine.new(image: [u8], memory_size: MemorySize = default_memory_size) -
 // Runs until the program halts, or pauses after `max_instructions`. A halt or a fault leaves the
 // machine at that instruction.
 pub fn Machine.run(edit self, max_instructions: Size) -> Stop fails Fault {
-  for _ in 0..max_instructions {
-    flow = @step() catch problem { fail Fault { at: @cpu.pc, problem } }
+  var left = max_instructions
+  while left > 0 {
+    (count, flow) = @run_block(left) catch problem { fail Fault { at: @cpu.pc, problem } }
     if flow is :halted { return :halted }
+    left -= count
   }
 
   :paused
 }
 
-fn Machine.step(edit self) -> Flow {
+inline fn Machine.run_block(edit self, limit: Size) -> (Size, Flow) {
   if @cpu.interrupts.due() is some(line) { @cpu.enter_interrupt(line) }
-  isa = @cpu.pc.isa
-  flow = @cpu.execute(decode(@cpu.memory, @cpu.pc))
-  if flow is not :halted { count_instructions(edit @cpu.tally, isa, 1) }
-  flow
-}
-
-fn decode(memory: Memory, at: Target) -> Op {
-  match at.isa {
-    :byte => byte_set.decode(memory, at.address)
-    :word => word_set.decode(memory, at.address)
-  }
+  block = @cache.fetch(edit @cpu.memory, @cpu.pc)
+  @cpu.execute_block(@cache.ops[block.first..block.end].first_items(limit))
 }
 
 // Raises an interrupt, as a device would. It stays pending until the program can take it.

@@ -8,7 +8,7 @@ import ./isa { Target }
 import ./memory { Memory }
 import ./op { Op }
 import ./registers { Register, Registers, can_name }
-import ./tally { Cause, Tally, count_crossing }
+import ./tally { Cause, Tally, count_crossing, count_instructions }
 
 // `pc` holds the current instruction set too, so assigning it is all that a crossing has to do.
 pub data Cpu {
@@ -20,14 +20,35 @@ pub data Cpu {
   tally: Tally = tally.empty(),
 }
 
-// Where control went after an instruction.
-pub type Flow = onward | elsewhere | halted
+// What comes after an instruction. `refetch` is the next address too, but the code there may have
+// changed, or an interrupt may be due first.
+pub type Flow = onward | refetch | elsewhere | halted
 
 // The stack starts at the end of memory, and grows down.
 pub fn Cpu.new(take memory: Memory, entry: Target) -> Cpu {
   var registers = Registers.new()
   registers.set(:sp, u32(memory.bytes.size))
   Cpu { registers, pc: entry, memory }
+}
+
+// Executes consecutive instructions for as long as control goes onward. Returns how many were
+// completed, and what comes next.
+pub inline fn Cpu.execute_block(edit self, ops: [Op]) -> (Size, Flow) {
+  isa = @pc.isa
+  for done, op in ops {
+    flow = @execute(op) catch problem {
+      count_instructions(edit @tally, isa, done)
+      fail problem
+    }
+
+    if flow is :onward { continue }
+    count = if flow is :halted { done } else { done + 1 }
+    count_instructions(edit @tally, isa, count)
+    return (count, flow)
+  }
+
+  count_instructions(edit @tally, isa, ops.size)
+  (ops.size, :onward)
 }
 
 pub inline fn Cpu.execute(edit self, op: Op) -> Flow {
@@ -64,9 +85,12 @@ pub inline fn Cpu.execute(edit self, op: Op) -> Flow {
     :load => @registers.set(op.to, @memory.load32(address))
     :load_byte => @registers.set(op.to, @memory.load8(address))
     :load_lane => @registers.set_lane(op.to, op.lane, @memory.load8(address))
-    :store => @memory.store(address, @registers.get(op.to).le_bytes())
-    :store_lane => @memory.store(address, [@registers.get_lane(op.to, op.lane)])
-    :push => @push(operand)
+    :store => return @store(op, address, @registers.get(op.to).le_bytes())
+    :store_lane => return @store(op, address, [@registers.get_lane(op.to, op.lane)])
+    :push => {
+      @push(operand)
+      return @advance(op, @memory.has_code_changed)
+    }
     :pop => {
       value = @pop()
       @registers.set(op.to, value)
@@ -86,8 +110,14 @@ pub inline fn Cpu.execute(edit self, op: Op) -> Flow {
       @go_to(Target.from_bits(@pop()), :return_from_call)
       return :elsewhere
     }
-    :raise_interrupt => @interrupts.raise(op.constant % line_count)
-    :enable_interrupts => @interrupts.is_enabled = true
+    :raise_interrupt => {
+      @interrupts.raise(op.constant % line_count)
+      return @advance(op, must_refetch: true)
+    }
+    :enable_interrupts => {
+      @interrupts.is_enabled = true
+      return @advance(op, must_refetch: true)
+    }
     :disable_interrupts => @interrupts.is_enabled = false
     :exit_interrupt => {
       frame = @interrupts.exit() else fail Problem.not_in_interrupt
@@ -99,8 +129,7 @@ pub inline fn Cpu.execute(edit self, op: Op) -> Flow {
     :halt => return :halted
   }
 
-  @pc.address = op.next
-  :onward
+  @advance(op, must_refetch: false)
 }
 
 pub fn Cpu.enter_interrupt(edit self, line: Line) {
@@ -119,6 +148,16 @@ inline fn Cpu.go_to(edit self, target: Target, cause: Cause) {
 
   if target.isa != @pc.isa { count_crossing(edit @tally, target.isa, cause, @flags) }
   @pc = target
+}
+
+inline fn Cpu.advance(edit self, op: Op, must_refetch: Bool) -> Flow {
+  @pc.address = op.next
+  if must_refetch { :refetch } else { :onward }
+}
+
+inline fn Cpu.store(edit self, op: Op, address: u32, contents: [u8]) -> Flow {
+  @memory.store(address, contents)
+  @advance(op, @memory.has_code_changed)
 }
 
 inline fn Cpu.keep(edit self, op: Op, outcome: Outcome) {

@@ -6,9 +6,15 @@ pub const max_memory_size = 0x7fff_ffff
 
 pub type MemorySize = Int where 0 <= it <= max_memory_size
 
-pub type Memory { pub readonly bytes: List<u8> } where bytes.size <= max_memory_size
+pub type Memory {
+  pub readonly bytes: List<u8>,
+  code_marks: List<u8>,  // A bit for each byte that has been decoded, and some to spare.
+  pub has_code_changed: Bool = false,  // Set by a store to a marked byte.
+} where bytes.size <= max_memory_size and code_marks.size == bytes.size / 8 + 2
 
-pub fn Memory.new(size: MemorySize) -> Memory { Memory { bytes: List.filled(size, u8(0)) } }
+pub fn Memory.new(size: MemorySize) -> Memory {
+  Memory { bytes: List.filled(size, u8(0)), code_marks: List.filled(size / 8 + 2, u8(0)) }
+}
 
 pub fn Memory.load8(self, address: u32) -> u8 {
   @bytes.get(address) else fail Problem.outside_memory(address)
@@ -25,6 +31,24 @@ pub inline fn Memory.store(edit self, address: u32, contents: [u8]) {
   end = Int(address) + contents.size
   if end > @bytes.size { fail Problem.outside_memory(address) }
   @bytes[address..end].copy_from(contents)
+  for offset in 0..contents.size by 8 {
+    if @has_code(offset + address, min(8, contents.size - offset)) { @has_code_changed = true }
+  }
+}
+
+inline fn Memory.has_code(self, address: Size, size: Size) -> Bool {
+  require size <= 8, address + size <= @bytes.size
+
+  marks = Int(@code_marks.load_le16(address / 8)) >> (address % 8)
+  (marks & ((1 << size) - 1)) != 0
+}
+
+pub fn Memory.mark_code(edit self, start: u32, end: u32) {
+  for address in start..end { @code_marks[address / 8] |= u8(1) << (address % 8) }
+}
+
+pub fn Memory.unmark_code(edit self, start: u32, end: u32) {
+  for address in start..end { @code_marks[address / 8] &= ~(u8(1) << (address % 8)) }
 }
 
 test "an access has to fit in memory whole" {

@@ -55,6 +55,14 @@ pub data Op {
   next: CodeAddress,
 }
 
+pub fn Op.may_go_onward(self) -> Bool {
+  match @action {
+    :jump => @condition is not :always
+    :call | :return_from_call | :exit_interrupt | :halt => false
+    else => true
+  }
+}
+
 pub spec fn Op.stays_in_view(self, isa: Isa) -> Bool {
   can_name(isa, @to) and can_name(isa, @left) and can_name(isa, @right else :r0)
 }
