@@ -1,6 +1,11 @@
 // The rules that take several calls to state. This file is only here for its proofs.
 import ./core/alu
-import ./core/isa { Isa }
+import ./core/cpu { Cpu }
+import ./core/header { Line }
+import ./core/isa { Isa, Target }
+import ./core/op { Op }
+import ./core/registers { Register }
+import ./core/tally { Cause }
 
 spec fn signed(value: u32) -> Int {
   if value < 0x8000_0000 { value } else { value - 0x1_0000_0000 }
@@ -25,4 +30,94 @@ pub proof fn a_comparison_means_the_same_to_both_sets(left: u32, right: u32, tes
 pub proof fn no_carry_is_lost_or_invented(left: u32, right: u32, extra: Bool, reader: Isa) {
   claim alu.add(left, right, extra).flags.carry(reader) == (left + right + Int(extra) > 0xffff_ffff)
   claim alu.subtract(left, right, extra).flags.borrow(reader) == (left < right + Int(extra))
+}
+
+// `callee` is any state at all, in either set, whose stack has the pushed word on top.
+pub fn a_return_resumes_in_the_callers_set(
+  take caller: Cpu,
+  call: Op,
+  take callee: Cpu,
+  back: Op,
+) -> Bool {
+  require call.action is :call, back.action is :return_from_call
+
+  claim succeeds and result
+
+  expected = Target { isa: caller.pc.isa, address: call.next }
+  _ = caller.execute(call) catch _ { return true }
+  if top_of_stack(callee) != top_of_stack(caller) { return true }
+  _ = callee.execute(back)
+  callee.pc == expected
+}
+
+fn top_of_stack(state: Cpu) -> u32? { state.memory.bytes.le32(state.registers.get(:sp)) }
+
+// `handler` is any state at all, in either set, that's still in this interrupt.
+pub fn an_exit_resumes_what_was_interrupted(
+  take state: Cpu,
+  line: Line,
+  take handler: Cpu,
+  exit: Op,
+) -> Bool {
+  require exit.action is :exit_interrupt
+
+  claim succeeds and result
+
+  (pc, flags) = (state.pc, state.flags)
+  state.enter_interrupt(line) catch _ { return true }
+  if handler.interrupts.frames != state.interrupts.frames { return true }
+  _ = handler.execute(exit)
+  handler.pc == pc and handler.flags == flags
+}
+
+pub fn a_crossing_disturbs_nothing(edit state: Cpu, op: Op) {
+  claim if state.pc.isa != old state.pc.isa {
+    (op.action is :exit_interrupt or state.flags == old state.flags) and every register: Register {
+      state.registers.get(register)
+        == (old state.registers).get(register) + if register is :sp { stack_change(op) } else { 0 }
+    }
+  }
+
+  _ = state.execute(op)
+}
+
+spec fn stack_change(op: Op) -> Int {
+  match op.action {
+    :call => -4
+    :return_from_call => 4
+    else => 0
+  }
+}
+
+pub fn an_instruction_counts_its_crossing(edit state: Cpu, op: Op) {
+  claim is_counted_once(old state, state, cause_of(op))
+
+  _ = state.execute(op)
+}
+
+pub fn an_interrupt_counts_its_crossing(edit state: Cpu, line: Line) {
+  claim is_counted_once(old state, state, :interrupt)
+
+  state.enter_interrupt(line)
+}
+
+// If the set changed, just the count for that direction and cause went up by one. If not, none did.
+spec fn is_counted_once(before: Cpu, after: Cpu, actual: Cause?) -> Bool {
+  has_crossed = after.pc.isa != before.pc.isa
+  (not has_crossed or actual is not none) and every into: Isa {
+    every cause: Cause {
+      after.tally.crossings(into, cause) - before.tally.crossings(into, cause)
+        == Int(has_crossed and into == after.pc.isa and actual == cause)
+    }
+  }
+}
+
+spec fn cause_of(op: Op) -> Cause? {
+  match op.action {
+    :jump => :jump
+    :call => :call
+    :return_from_call => :return_from_call
+    :exit_interrupt => :interrupt_exit
+    else => none
+  }
 }

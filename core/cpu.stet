@@ -52,6 +52,7 @@ pub inline fn Cpu.execute_block(edit self, ops: [Op]) -> (Size, Flow) {
 }
 
 pub inline fn Cpu.execute(edit self, op: Op) -> Flow {
+  claim never panics except [count_crossing]  // Its counts overflow after 2^63 crossings.
   claim if fails { identical(self, old self) }
 
   // The other set's own registers are untouched.
@@ -60,6 +61,18 @@ pub inline fn Cpu.execute(edit self, op: Op) -> Flow {
       can_name(old @pc.isa, register) or @registers.get(register) == (old @registers).get(register)
     }
   }
+
+  // The set only changes when control goes elsewhere, so a block is all of one set.
+  claim if succeeds and result is not :elsewhere { @pc.isa == old @pc.isa }
+
+  // Nothing but an exit can touch what an interrupt saved, and that only takes the last frame.
+  spec frames = old @interrupts.frames
+  claim @interrupts.frames
+    == if succeeds and op.action is :exit_interrupt {
+      frames[..frames.size - 1]
+    } else {
+      frames[..]
+    }
 
   left = @registers.get(op.left)
   operand = if op.right is some(right) { @registers.get(right) } else { op.constant }
@@ -134,7 +147,11 @@ pub inline fn Cpu.execute(edit self, op: Op) -> Flow {
 
 pub fn Cpu.enter_interrupt(edit self, line: Line) {
   claim if fails { identical(self, old self) }
-  claim @registers == old @registers
+  claim @registers == old @registers and @flags == old @flags
+  claim if succeeds {
+    @interrupts.frames
+      == old @interrupts.frames + [Frame { line, resume: old @pc, flags: old @flags }]
+  }
 
   handler = @memory.load32(header.vector_address(line))
   if handler == 0 { fail Problem.no_handler(line) }

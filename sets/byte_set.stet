@@ -121,6 +121,7 @@ fn find_instruction(opcode: u8) -> Instruction? {
 }
 
 pub fn decode(memory: Memory, address: CodeAddress) -> Op {
+  claim never panics
   claim if succeeds { result.stays_in_view(:byte) }
 
   opcode = memory.load8(address)

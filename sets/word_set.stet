@@ -151,6 +151,7 @@ fn find_instruction(opcode: u8) -> Instruction? {
 }
 
 pub fn decode(memory: Memory, address: CodeAddress) -> Op {
+  claim never panics
   claim if succeeds { result.stays_in_view(:word) }
 
   if address % 4 != 0 { fail Problem.misaligned_code }
