@@ -33,6 +33,9 @@ pub type Problem = fault.Problem
 pub type BadSource = assembler.BadSource
 pub type Mistake = mistake.Mistake
 
+// An image starts with its entry target and its interrupt handlers, which take this many bytes.
+pub const header_size = header.header_size
+
 pub data Options {
   arguments: [u32; 4] = [0; 4],  // These start in r0 to r3, which byte code calls a to d.
   memory_size: MemorySize = default_memory_size,
