@@ -2,7 +2,6 @@
 
 pub module
 
-import arrays
 import ./assembler/assembler
 import ./assembler/mistake
 import ./core/fault
@@ -56,19 +55,21 @@ pub StillRunning is Shown {
   }
 }
 
-const shared_registers: [Register; 4] = [:r0, :r1, :r2, :r3]
+const argument_registers: [Register; 4] = [:r0, :r1, :r2, :r3]
 
 // Runs an image until it halts. To raise interrupts or look at memory, use a Machine.
 pub fn run(image: [u8], max_instructions: Size, options: Options = Options {}) -> Report
     fails BadImage | Fault | StillRunning {
   var processor = Machine.new(image, options.memory_size)
-  for index, register in shared_registers {
+  for index, register in argument_registers {
     processor.set_register(register, options.arguments[index])
   }
 
   if processor.run(max_instructions) is :paused { fail StillRunning { max_instructions } }
+  var results = [u32(0); 4]
+  for index, register in argument_registers { results[index] = processor.register(register) }
   Report {
-    results: arrays.map(shared_registers, register => processor.register(register)),
+    results,
     tally: processor.tally(),
     crossing_cycles: processor.tally().crossing_cycles(options.prices),
   }

@@ -1,5 +1,4 @@
 // Keeps runs of decoded instructions, so that a loop is only decoded once.
-import hint
 import ../core/isa { Target }
 import ../core/memory { Memory }
 import ../core/op { Op }
@@ -37,7 +36,6 @@ pub inline fn BlockCache.fetch(edit self, edit memory: Memory, at: Target) -> Bl
 }
 
 fn BlockCache.fetch_slowly(edit self, edit memory: Memory, at: Target) -> Block {
-  hint.no_inline()
   if memory.has_code_changed or @ops.size >= max_ops { @clear(edit memory) }
   block = @blocks.get(at.bits()) else @decode_block(edit memory, at)
   @recent[at.address % recent_size] = block
