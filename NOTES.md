@@ -14,3 +14,12 @@ SPEC.md names no real instruction sets, so both are invented here. These choices
 5. Every crossing is counted once, and nothing else is counted as one.
 6. The processor runs the bytes that are in memory now, by the decoder that the branch target selects.
 7. A bad image can't crash the program that runs it. It gets a fault, and the instruction that faults changes nothing.
+
+## Other rules
+- ISA.md is the definition of both sets, of interrupts and faults, and of the assembly syntax.
+- A halt takes one of `max_instructions` to reach, but isn't counted in the tally. The machine stays at it, so a later run handles any interrupts and halts again.
+- Taking an interrupt isn't an instruction. If the handler's first instruction faults, the interrupt has still been taken.
+- A fault can't be handled by the program. The host may mend the cause and run on. An interrupt with no handler stays pending until then.
+- A crossing is charged for a flag translation whenever the flags came from a subtraction, whether or not the other side reads them. An interrupt's exit never is, since it restores the resumed set's own flags.
+- A program that overwrites its return address returns to what it wrote, in the set that its top bit selects.
+- Memory can have up to 2^31 - 1 bytes, since a target's top bit isn't part of the address.

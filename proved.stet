@@ -26,6 +26,31 @@ pub proof fn a_comparison_means_the_same_to_both_sets(left: u32, right: u32, tes
   claim flags.meet(:greater_or_equal, tester) == (signed(left) >= signed(right))
 }
 
+// The core's comparisons and jumps really use those flags, wherever the code goes in between.
+pub fn a_jump_acts_on_the_last_comparison(
+  take state: Cpu,
+  compare: Op,
+  cross: Op,
+  jump: Op,
+) -> Bool {
+  require compare.action is :compare, jump.action is :jump
+  require cross.action is :jump | :call | :return_from_call
+
+  claim succeeds and result
+
+  right = if compare.right is some(register) {
+    state.registers.get(register)
+  } else {
+    compare.constant
+  }
+
+  flags = alu.subtract(state.registers.get(compare.left), right, false).flags
+  at_home = flags.meet(jump.condition, state.pc.isa)
+  _ = state.execute(compare)
+  _ = state.execute(cross) catch _ { return true }
+  (state.execute(jump) is :elsewhere) == at_home
+}
+
 // One set can begin a long sum or difference, and the other can finish it.
 pub proof fn no_carry_is_lost_or_invented(left: u32, right: u32, extra: Bool, reader: Isa) {
   claim alu.add(left, right, extra).flags.carry(reader) == (left + right + Int(extra) > 0xffff_ffff)
