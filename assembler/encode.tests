@@ -49,3 +49,46 @@ test "neither set has the other's names" {
   expect word_line("add r0, r1") fails :wrong_operands("add")
   expect byte_line("ld a, [al]") fails :bad_operand("[al]")
 }
+
+fn expect_opcodes(isa: Isa, first: Int, mnemonics: Str, operands: Str, step: Int = 1) {
+  for index, mnemonic in mnemonics.words().list() {
+    code = encoded(isa, "{mnemonic} {operands}")
+    expect code[if isa is :byte { 0 } else { 3 }] == first + index * step
+  }
+}
+
+test "each byte mnemonic has its opcode from ISA.md" {
+  arithmetic = "mov add adc sub sbb cmp and or xor test shl shr sar mul"
+  expect_opcodes(:byte, 0x01, "hlt nop ret", "")
+  expect_opcodes(:byte, 0x04, "call int", "0")
+  expect_opcodes(:byte, 0x06, "iret ei di", "")
+  expect_opcodes(:byte, 0x10, "push pop jmp call getf setf", "a", step: 8)
+  expect_opcodes(:byte, 0x40, "jmp jo jno jb jae je jne jbe ja js jns jl jge jle jg", "0")
+  expect_opcodes(:byte, 0x50, arithmetic, "a, b")
+  expect_opcodes(:byte, 0x60, arithmetic, "a, 0")
+  expect_opcodes(:byte, 0x70, "ld st", "a, [b]")
+  expect_opcodes(:byte, 0x72, "ld st", "al, [b]")
+}
+
+test "each word mnemonic has its opcode from ISA.md" {
+  expect_opcodes(:word, 0x10, "halt nop ret rfe mask unmask", "")
+  expect_opcodes(:word, 0x16, "swi", "0")
+  expect_opcodes(:word, 0x20, "push pop bx blx mrs msr", "r0")
+  expect_opcodes(:word, 0x30, "ldr str ldrb strb", "r0, [r1]")
+  expect_opcodes(:word, 0x38, "mov", "r0, r1")
+  expect_opcodes(:word, 0x39, "mov movt", "r0, 0")
+  expect_opcodes(:word, 0x3c, "cmp tst", "r0, r1", step: 2)
+  expect_opcodes(:word, 0x3d, "cmp tst", "r0, 0", step: 2)
+  expect_opcodes(:word, 0x80, "beq bne bhs blo bmi bpl bvs bvc bhi bls bge blt bgt ble b bl", "0")
+  expect_opcodes(:word, 0x82, "bcs bcc", "0")
+  for index, name in "and eor orr add adc sub sbc mul lsl lsr asr".words().list() {
+    expect_opcodes(:word, 0x40 + index, "{name} {name}s", "r0, r1, r2", step: 0x10)
+    expect_opcodes(:word, 0x60 + index, "{name} {name}s", "r0, r1, 0", step: 0x10)
+  }
+}
+
+test "garbled operands are refused" {
+  expect byte_line("ld a, [b") fails :bad_operand("[b")
+  expect byte_line("mov a, 12z") fails :bad_operand("12z")
+  expect word_line("li r0, r1") fails :wrong_operands("li")
+}
