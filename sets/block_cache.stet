@@ -8,7 +8,7 @@ import ./word_set
 // These only trade memory for speed. A full cache is emptied, and fills again.
 const max_block_size = 32
 const max_ops = 1 << 20
-const recent_size = 1024
+pub const recent_size = 1024
 
 // The instructions from a target on, as a range of the cache's ops. The target includes its set,
 // since the same bytes mean different things to the two decoders.

@@ -1,6 +1,7 @@
 // The cache of decoded instructions must never show.
-import duocore { Options }
-import ./helpers { load, run_to_halt }
+import duocore { Isa, Options }
+import ../sets/block_cache { recent_size }
+import ./helpers { code, load, run_to_halt }
 
 test "a store or a push can change the very next instruction" {
   patch = each("st b, [x+2]", "st bl, [x+2]", "mov sp, x\nadd sp, 6\npush b")
@@ -53,4 +54,29 @@ test "a program that's larger than the cache runs right" {
   image.extend([0x40, 36, 0, 0, 0])                     // jmp top
   options = Options { arguments: [0, 2, 1, 0], memory_size: image.size }
   expect duocore.run(image, 3_000_000, options).results[0] == 2_200_000
+}
+
+test "code that shares a shortcut of the cache is kept apart, before and after a store to it" {
+  isa = each(Isa.all)
+  machine = run_to_halt(
+    """
+      .isa byte
+        call near
+        call far
+        call near
+        mov x, near
+        mov b, 0x10
+        st bl, [x+2]
+        call far
+        call near
+        hlt
+      near: add a, 1
+        ret
+        .space {recent_size - 7}
+      far: {code(isa, "add a, 0x100\nret", "add r0, r0, 0x100\nret")}
+      """,
+    memory_size: 2 * recent_size,
+  )
+
+  expect machine.register(:r0) == 0x212
 }

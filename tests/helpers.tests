@@ -1,9 +1,11 @@
-import duocore { Isa, Machine }
+import duocore { Isa, Machine, MemorySize }
 
-pub fn load(source: Str) -> Machine { Machine.new(duocore.assemble(source), 1024) }
+pub fn load(source: Str, memory_size: MemorySize = 1024) -> Machine {
+  Machine.new(duocore.assemble(source), memory_size)
+}
 
-pub fn run_to_halt(source: Str) -> Machine {
-  var machine = load(source)
+pub fn run_to_halt(source: Str, memory_size: MemorySize = 1024) -> Machine {
+  var machine = load(source, memory_size)
   expect machine.run(10_000) == :halted
   machine
 }

@@ -1,11 +1,12 @@
 // Runs random images on the package and on the model, and compares all that can be seen.
 import duocore { Cause, Isa, Machine, Register }
 import random { Rng }
+import ../sets/block_cache { recent_size }
 import ./model { Model, Status }
 
 // An image is a header and then stretches of code, which alternate between the sets. Memory is so
 // small that many stores land on code.
-const memory_size = 515
+const packed_size = 515
 const code_start = 64
 const stretch_size = 40
 const stretch_count = 8
@@ -34,18 +35,23 @@ const word_opcodes = [
   (0x80, 0x8f),
 ]
 
-fn any_target(edit rng: Rng) -> u32 {
+// Spreads an address of the packed layout, by leaving `gap` unused bytes between the stretches.
+fn spread(address: Int, gap: Size) -> Int {
+  address + gap * ((address - code_start) / stretch_size).clamp(0, stretch_count - 1)
+}
+
+fn any_target(edit rng: Rng, gap: Size) -> u32 {
   stretch = rng.below(stretch_count)
-  target = u32(stretch % 2 * 0x8000_0000 + code_start + stretch * stretch_size)
+  target = u32(stretch % 2 * 0x8000_0000 + spread(code_start + stretch * stretch_size, gap))
   if rng.chance(0.03) { target ^ 0x8000_0000 } else { target }
 }
 
-fn any_value(edit rng: Rng) -> u32 {
+fn any_value(edit rng: Rng, gap: Size) -> u32 {
   match rng.below(8) {
     0 => u32.wrap(rng.next())
     1 => u32.wrap(rng.below(2) * 0x8000_0000 + rng.below(3) - 1)
-    2 | 3 | 4 => any_target(edit rng)
-    else => u32(rng.below(memory_size))
+    2 | 3 | 4 => any_target(edit rng, gap)
+    else => u32(spread(rng.below(packed_size), gap))
   }
 }
 
@@ -54,21 +60,21 @@ fn any_opcode(edit rng: Rng, ranges: [(Int, Int)]) -> u8 {
   u8(first + rng.below(last - first + 1))
 }
 
-fn byte_instruction(edit rng: Rng, opcode: u8) -> List<u8> {
+fn byte_instruction(edit rng: Rng, gap: Size, opcode: u8) -> List<u8> {
   pair = u8.wrap(rng.next())
   match opcode {
-    0x04 | 0x40..=0x4e => concat([[opcode], any_target(edit rng).le_bytes()])
+    0x04 | 0x40..=0x4e => concat([[opcode], any_target(edit rng, gap).le_bytes()])
     0x05 | 0x50..=0x5d | 0x74 | 0x75 => [opcode, pair]
-    0x60..=0x6d => concat([[opcode, pair], any_value(edit rng).le_bytes()])
+    0x60..=0x6d => concat([[opcode, pair], any_value(edit rng, gap).le_bytes()])
     0x70..=0x73 => concat([[opcode, pair], u32.wrap(rng.below(64) - 16).le_bytes()])
     else => [opcode]
   }
 }
 
-fn word_instruction(edit rng: Rng, opcode: u8, address: u32) -> List<u8> {
+fn word_instruction(edit rng: Rng, gap: Size, opcode: u8, address: u32) -> List<u8> {
   var fields = u32(rng.below(1 << 24))
   if opcode is 0x80..=0x8f {
-    target = any_target(edit rng)
+    target = any_target(edit rng, gap)
     fields = ((target >> 31) << 23) | ((target -% address) & 0x7f_ffff)
   } else if rng.chance(0.8) {
     fields = (fields & 0xff_0000) | u32(u16.wrap(rng.below(64) - 16))
@@ -77,42 +83,57 @@ fn word_instruction(edit rng: Rng, opcode: u8, address: u32) -> List<u8> {
   concat([fields.le_bytes()[..3], [opcode]])
 }
 
-fn any_jump(edit rng: Rng, is_word: Bool, address: u32) -> List<u8> {
-  if is_word { word_instruction(edit rng, 0x8e, address) } else { byte_instruction(edit rng, 0x40) }
+fn any_jump(edit rng: Rng, gap: Size, is_word: Bool, address: u32) -> List<u8> {
+  if is_word {
+    word_instruction(edit rng, gap, 0x8e, address)
+  } else {
+    byte_instruction(edit rng, gap, 0x40)
+  }
 }
 
-fn any_image(edit rng: Rng) -> List<u8> {
+fn any_image(edit rng: Rng, gap: Size) -> List<u8> {
   var image = List<u8>()
-  while image.size < code_start { image.put_le32(any_target(edit rng)) }
+  while image.size < code_start { image.put_le32(any_target(edit rng, gap)) }
   for stretch in 0..stretch_count {
+    image.grow_to(spread(code_start + stretch * stretch_size, gap), 0)
     (end, is_word) = (image.size + stretch_size, stretch % 2 == 1)
     while image.size + 11 <= end {
       image.extend(
         if is_word {
-          word_instruction(edit rng, any_opcode(edit rng, word_opcodes), u32(image.size))
+          word_instruction(edit rng, gap, any_opcode(edit rng, word_opcodes), u32(image.size))
         } else {
-          byte_instruction(edit rng, any_opcode(edit rng, byte_opcodes))
+          byte_instruction(edit rng, gap, any_opcode(edit rng, byte_opcodes))
         }
       )
     }
 
-    image.extend(any_jump(edit rng, is_word, u32(image.size)))
+    image.extend(any_jump(edit rng, gap, is_word, u32(image.size)))
     image.grow_to(end, 0)
   }
 
   image
 }
 
-data Pair { machine: Machine, plain: Model }
+data Pair { machine: Machine, plain: Model, gap: Size }
 
-fn Pair.new(image: [u8]) -> Pair {
+fn Pair.new(image: [u8], gap: Size) -> Pair {
+  memory_size = spread(packed_size, gap)
   memory = image + List.filled(memory_size - image.size, u8(0))
-  Pair { machine: Machine.new(image, memory_size), plain: Model { memory, pc: image.load_le32(0) } }
+  Pair {
+    machine: Machine.new(image, memory_size),
+    plain: Model { memory, pc: image.load_le32(0) },
+    gap,
+  }
 }
 
 fn Pair.refill_registers(edit self, edit rng: Rng) {
   for number, register in Register.all {
-    value = if register is :sp { u32(memory_size - rng.below(9)) } else { any_value(edit rng) }
+    value = if register is :sp {
+      u32(@plain.memory.size - rng.below(9))
+    } else {
+      any_value(edit rng, @gap)
+    }
+
     @machine.set_register(register, value)
     if number < 16 { @plain.word_registers[number] = value }
     if byte_view.find(register) is some(index) { @plain.byte_registers[index] = value }
@@ -169,10 +190,16 @@ fn Pair.expect_same(self) {
   }
 }
 
-test "random images run as they do on the model" (seed: u64) {
+test "random images run as they do on the model" (seed: u64) { compare_runs(seed, gap: 0) }
+
+test "so do images whose stretches all start at the same shortcut of the cache" (seed: u64) {
+  compare_runs(seed, gap: recent_size - stretch_size)
+}
+
+fn compare_runs(seed: u64, gap: Size) {
   var rng = random.new(seed)
   for _ in 0..20 {
-    var pair = Pair(any_image(edit rng))
+    var pair = Pair(any_image(edit rng, gap), gap)
     pair.refill_registers(edit rng)
     for _ in 0..40 {
       if rng.chance(0.2) {
@@ -185,7 +212,7 @@ test "random images run as they do on the model" (seed: u64) {
 
       // To get past a halt or a fault, the host overwrites that instruction with a jump.
       at = pair.machine.pc()
-      patch = any_jump(edit rng, at.isa is :word, at.address)
+      patch = any_jump(edit rng, gap, at.isa is :word, at.address)
       pair.machine.write(at.address, patch) catch _ { break }
       pair.plain.memory[at.address..patch.size + at.address].copy_from(patch)
       pair.refill_registers(edit rng)
@@ -194,21 +221,22 @@ test "random images run as they do on the model" (seed: u64) {
 }
 
 test "every opcode does what the model does" (seed: u64) {
+  gap = 0
   var rng = random.new(seed)
-  var image = any_image(edit rng)
+  var image = any_image(edit rng, gap)
   for number in 0..512 {
     (opcode, is_word) = (u8(number / 2), number % 2 == 1)
 
     // The first instruction sets the flags from r0.
     code = if is_word {
-      [0, 0, 0, 0x25] + word_instruction(edit rng, opcode, code_start + 4)
+      [0, 0, 0, 0x25] + word_instruction(edit rng, gap, opcode, code_start + 4)
     } else {
-      [0x38] + byte_instruction(edit rng, opcode)
+      [0x38] + byte_instruction(edit rng, gap, opcode)
     }
 
     image.store_le32(0, u32(Int(is_word) * 0x8000_0000 + code_start))
     image[code_start..code_start + code.size].copy_from(code)
-    var pair = Pair(image)
+    var pair = Pair(image, gap)
     pair.refill_registers(edit rng)
     status = u32.wrap(rng.next())
     pair.machine.set_register(:r0, status)
