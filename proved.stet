@@ -6,6 +6,7 @@ import ./core/isa { Isa, Target }
 import ./core/op { Op }
 import ./core/registers { Register }
 import ./core/tally { Cause }
+import ./sets/decoder { decode }
 
 spec fn signed(value: u32) -> Int {
   if value < 0x8000_0000 { value } else { value - 0x1_0000_0000 }
@@ -57,22 +58,25 @@ pub proof fn no_carry_is_lost_or_invented(left: u32, right: u32, extra: Bool, re
   claim alu.subtract(left, right, extra).flags.borrow(reader) == (left < right + Int(extra))
 }
 
-// `callee` is any state at all, in either set, whose stack has the pushed word on top.
-pub fn a_return_resumes_in_the_callers_set(
-  take caller: Cpu,
-  call: Op,
-  take callee: Cpu,
-  back: Op,
-) -> Bool {
-  require call.action is :call, back.action is :return_from_call
+// `callee` is any state at all, in either set, whose stack has the pushed word on top. The
+// call is decoded from the caller's memory, and its size is the one that ISA.md gives.
+pub fn a_return_resumes_just_after_its_call(take caller: Cpu, take callee: Cpu, back: Op) -> Bool {
+  require back.action is :return_from_call
 
   claim succeeds and result
 
-  expected = Target { isa: caller.pc.isa, address: call.next }
+  at = caller.pc
+  call = decode(caller.memory.bytes, at) catch _ { return true }
+  if call.action is not :call { return true }
+  size = if at.isa is :word { 4 } else if caller.memory.bytes[at.address] == 0x04 { 5 } else { 1 }
   _ = caller.execute(call) catch _ { return true }
+  spec after_call = Target { isa: at.isa, address: call.next }
+  prove call.next == size + at.address
+  prove top_of_stack(caller) == after_call.bits()
+  proof isa.a_saved_target_keeps_its_isa(after_call)
   if top_of_stack(callee) != top_of_stack(caller) { return true }
   _ = callee.execute(back)
-  callee.pc == expected
+  callee.pc.isa == at.isa and callee.pc.address == size + at.address
 }
 
 fn top_of_stack(state: Cpu) -> u32? { state.memory.bytes.le32(state.registers.get(:sp)) }

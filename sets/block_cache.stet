@@ -2,8 +2,7 @@
 import ../core/isa { Target }
 import ../core/memory { Memory }
 import ../core/op { Op }
-import ./byte_set
-import ./word_set
+import ./decoder { decode }
 
 // These only trade memory for speed. A full cache is emptied, and fills again.
 const max_block_size = 32
@@ -44,11 +43,11 @@ fn BlockCache.fetch_slowly(edit self, edit memory: Memory, at: Target) -> Block 
 
 fn BlockCache.decode_block(edit self, edit memory: Memory, at: Target) -> Block {
   first = @ops.size
-  var op = decode(memory, at)
+  var op = decode(memory.bytes, at)
   @ops.push(op)
   while op.may_go_onward() and @ops.size - first < max_block_size {
     // This is no fault unless the program gets there, and then it starts a block of its own.
-    op = decode(memory, Target { isa: at.isa, address: op.next }) catch _ { break }
+    op = decode(memory.bytes, Target { isa: at.isa, address: op.next }) catch _ { break }
     @ops.push(op)
   }
 
@@ -69,11 +68,4 @@ fn BlockCache.clear(edit self, edit memory: Memory) {
   @blocks.clear()
   @ops.clear()
   memory.has_code_changed = false
-}
-
-fn decode(memory: Memory, at: Target) -> Op {
-  match at.isa {
-    :byte => byte_set.decode(memory, at.address)
-    :word => word_set.decode(memory, at.address)
-  }
 }

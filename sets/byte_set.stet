@@ -2,7 +2,7 @@
 import ../core/fault { Problem }
 import ../core/flags { Condition }
 import ../core/isa { CodeAddress }
-import ../core/memory { Memory }
+import ../core/memory { max_memory_size }
 import ../core/op { Action, Op }
 import ../core/registers { ByteLane, ByteRegister, Register }
 
@@ -120,14 +120,32 @@ fn find_instruction(opcode: u8) -> Instruction? {
   )
 }
 
-pub fn decode(memory: Memory, address: CodeAddress) -> Op {
-  claim never panics
-  claim if succeeds { result.stays_in_view(:byte) }
+// An instruction's size by ISA.md, or none if its opcode is illegal.
+pub spec fn size_of(opcode: u8) -> Int? {
+  match opcode {
+    0x01..=0x03 | 0x06..=0x08 | 0x10..=0x3f => 1
+    0x05 | 0x50..=0x5d | 0x74 | 0x75 => 2
+    0x04 | 0x40..=0x4e => 5
+    0x60..=0x6d | 0x70..=0x73 => 6
+    else => none
+  }
+}
 
-  opcode = memory.load8(address)
+pub fn decode(memory: [u8], address: CodeAddress) -> Op {
+  require memory.size <= max_memory_size
+
+  spec size = size_of(memory.get(address) else 0)
+
+  claim never panics
+  claim succeeds == (size is some(n) and address + n <= memory.size)
+  claim if succeeds {
+    result.stays_in_view(:byte) and size == result.next - address
+  }
+
+  opcode = memory.get(address) else fail Problem.outside_memory(address)
   instruction = by_opcode[opcode] else fail Problem.illegal_instruction
   next = address + instruction.form.size
-  code = memory.bytes.slice(address, next) else fail Problem.outside_memory(address)
+  code = memory.slice(address, next) else fail Problem.outside_memory(address)
   op = Op { action: instruction.action, condition: instruction.condition, sets_flags: true, next }
   match instruction.form {
     :bare => op

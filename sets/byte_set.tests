@@ -1,8 +1,4 @@
-fn decoded(code: [u8]) -> Op {
-  var memory = Memory.new(code.size)
-  memory.store(0, code)
-  decode(memory, 0)
-}
+fn decoded(code: [u8]) -> Op { decode(code, 0) }
 
 test "operands come from the opcode or the bytes after it" {
   expect decoded([0x1c]) is Op { action: :pop, to: :x, next: 1, .. }

@@ -2,7 +2,7 @@
 import ../core/fault { Problem }
 import ../core/flags { Condition }
 import ../core/isa { CodeAddress, Target }
-import ../core/memory { Memory }
+import ../core/memory { max_memory_size }
 import ../core/op { Action, Op }
 import ../core/registers { Register }
 
@@ -150,12 +150,16 @@ fn find_instruction(opcode: u8) -> Instruction? {
   instructions.first_where(row => row.opcode == opcode)
 }
 
-pub fn decode(memory: Memory, address: CodeAddress) -> Op {
+pub fn decode(memory: [u8], address: CodeAddress) -> Op {
+  require memory.size <= max_memory_size
+
   claim never panics
-  claim if succeeds { result.stays_in_view(:word) }
+  claim if succeeds {
+    result.stays_in_view(:word) and result.next == address + 4 <= memory.size
+  }
 
   if address % 4 != 0 { fail Problem.misaligned_code }
-  word = memory.load32(address)
+  word = memory.le32(address) else fail Problem.outside_memory(address)
   instruction = by_opcode[word >> 24] else fail Problem.illegal_instruction
   op = Op {
     action: instruction.action,

@@ -1,7 +1,9 @@
+import ../core/memory { Memory }
+
 fn decoded(word: u32, address: u8 = 8) -> Op {
   var memory = Memory.new(16)
   memory.store(address, word.le_bytes())
-  decode(memory, address)
+  decode(memory.bytes, address)
 }
 
 test "operands come from fixed fields" {
