@@ -4,9 +4,10 @@ import ./core/cpu { Cpu }
 import ./core/header { Line }
 import ./core/isa { Isa, Target }
 import ./core/op { Op }
-import ./core/registers { Register }
+import ./core/registers { ByteRegister, Register }
 import ./core/tally { Cause }
 import ./sets/decoder { decode }
+import ./sets/word_set
 
 spec fn signed(value: u32) -> Int {
   if value < 0x8000_0000 { value } else { value - 0x1_0000_0000 }
@@ -56,6 +57,73 @@ pub fn a_jump_acts_on_the_last_comparison(
 pub proof fn no_carry_is_lost_or_invented(left: u32, right: u32, extra: Bool, reader: Isa) {
   claim alu.add(left, right, extra).flags.carry(reader) == (left + right + Int(extra) > 0xffff_ffff)
   claim alu.subtract(left, right, extra).flags.borrow(reader) == (left < right + Int(extra))
+}
+
+// ISA.md's reading of a target: bit 31 is the set, and the rest is the address.
+spec fn is_at(pc: Target, target: Int) -> Bool {
+  target == pc.address + Int(pc.isa is :word) * 0x8000_0000
+}
+
+// The target that ISA.md gives the bytes at pc, if they're a jump or a call.
+spec fn written_target(state: Cpu) -> Int? {
+  (memory, address) = (state.memory.bytes, state.pc.address)
+  match state.pc.isa {
+    :byte => match try memory.get(address) {
+      0x04 | 0x40..=0x4e => try memory.le32(address + 1)
+      0x20..=0x2f => state.registers.get(ByteRegister.all[memory[address] % 8].register)
+      else => none
+    }
+    :word => {
+      word = try memory.le32(address)
+      distance = word % 0x40_0000 - (word & 0x40_0000)
+      match word >> 24 {
+        0x22 | 0x23 => state.registers.get(word_set.view[(word >> 20) % 16])
+        0x80..=0x8f => (0x8000_0000 + address + distance) % 0x8000_0000 + (word & 0x80_0000) * 0x100
+        else => none
+      }
+    }
+  }
+}
+
+// The decoders find every jump and call, and nothing else, and give each its target.
+pub proof fn a_branch_is_decoded_with_its_target(state: Cpu, op: Op) {
+  require decode(state.memory.bytes, state.pc) returns op
+
+  claim written_target(state)
+    == if op.action is :jump | :call { some(Int(operand(state, op))) } else { none }
+}
+
+// A call, or a jump that's taken, arrives at that target. A return goes to the one that it pops.
+// Apart from an exit and a halt, all else goes on to the next instruction, in the same set.
+pub fn control_arrives_at_its_target(edit state: Cpu, op: Op) {
+  spec before = old state
+
+  claim if succeeds {
+    match op.action {
+      :call => is_at(state.pc, operand(before, op))
+      :jump if before.flags.meet(op.condition, before.pc.isa) =>
+        is_at(state.pc, operand(before, op))
+      :return_from_call => top_of_stack(before) is some(target) and is_at(state.pc, target)
+      :exit_interrupt => before.interrupts.frames.last()?.resume == state.pc
+      :halt => state.pc == before.pc
+      else => state.pc == Target { isa: before.pc.isa, address: op.next }
+    }
+  }
+
+  _ = state.execute(op)
+}
+
+// It only faults if the line has no handler.
+pub fn an_interrupt_arrives_at_its_handler(edit state: Cpu, line: Line) {
+  spec handler = (old state).memory.bytes.le32(4 + 4 * line) else 0
+
+  claim if handler == 0 { fails } else { succeeds and is_at(state.pc, handler) }
+
+  state.enter_interrupt(line)
+}
+
+spec fn operand(state: Cpu, op: Op) -> u32 {
+  if op.right is some(register) { state.registers.get(register) } else { op.constant }
 }
 
 // `callee` is any state at all, in either set, whose stack has the pushed word on top. The
