@@ -28,15 +28,21 @@ pub proof fn a_comparison_means_the_same_to_both_sets(left: u32, right: u32, tes
   claim flags.meet(:greater_or_equal, tester) == (signed(left) >= signed(right))
 }
 
-// The core's comparisons and jumps really use those flags, wherever the code goes in between.
+// The core's comparisons and jumps really use those flags, wherever the code goes in between. If
+// there's an `interrupt`, it's taken before the jump, and `handler` is any state at all, in either
+// set, that's about to exit from it.
 pub fn a_jump_acts_on_the_last_comparison(
   take state: Cpu,
   compare: Op,
-  cross: Op,
+  between: Op,
+  interrupt: Line?,
+  take handler: Cpu,
+  exit: Op,
   jump: Op,
 ) -> Bool {
-  require compare.action is :compare, jump.action is :jump
-  require cross.action is :jump | :call | :return_from_call
+  require compare.action is :compare or (compare.action is :subtract and compare.sets_flags)
+  require exit.action is :exit_interrupt, jump.action is :jump
+  proved require not may_change_flags(between)
 
   claim succeeds and result
 
@@ -49,8 +55,34 @@ pub fn a_jump_acts_on_the_last_comparison(
   flags = alu.subtract(state.registers.get(compare.left), right, false).flags
   at_home = flags.meet(jump.condition, state.pc.isa)
   _ = state.execute(compare)
-  _ = state.execute(cross) catch _ { return true }
+  prove state.flags == flags
+  other_instructions_keep_the_flags(edit state, between) catch _ { return true }
+  if interrupt is some(line) {
+    state.enter_interrupt(line) catch _ { return true }
+    if handler.interrupts.frames != state.interrupts.frames { return true }
+    _ = handler.execute(exit)
+    state = handler
+  }
+
+  prove state.flags == flags
   (state.execute(jump) is :elsewhere) == at_home
+}
+
+// So any number of these can come between a comparison and its jump.
+pub fn other_instructions_keep_the_flags(edit state: Cpu, op: Op) {
+  claim may_change_flags(op) or state.flags == old state.flags
+
+  _ = state.execute(op)
+}
+
+spec fn may_change_flags(op: Op) -> Bool {
+  match op.action {
+    :compare | :test_bits | :write_flags | :exit_interrupt => true
+    :add | :add_with_carry | :subtract | :subtract_with_borrow | :multiply => op.sets_flags
+    :bit_and | :bit_or | :bit_xor | :shift_left | :shift_right | :shift_right_signed =>
+      op.sets_flags
+    else => false
+  }
 }
 
 // One set can begin a long sum or difference, and the other can finish it.

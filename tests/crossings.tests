@@ -21,17 +21,34 @@ fn verdicts(left: u32, right: u32) -> List<(Text, Text, Bool)> {
   ]
 }
 
-test "a comparison keeps its meaning, even if its flags were saved and restored" {
+test "a comparison keeps its meaning, even if its flags were saved and restored, or interrupted" {
   (comparer, tester) = (each(Isa.all), each(Isa.all))
   (left, right) = (each(edges), each(edges))
-  detour = each("", code(comparer, "getf x\nadd y, 1\nsetf x", "mrs r4\nadds r5, r5, 1\nmsr r4"))
+  comparison =
+    each(code(comparer, "cmp a, b", "cmp r0, r1"), code(comparer, "sub a, b", "subs r3, r0, r1"))
+
+  detour = each(
+    "",
+    code(comparer, "getf x\nadd y, 1\nsetf x", "mrs r4\nadds r5, r5, 1\nmsr r4"),
+    code(comparer, "int 0", "swi 0"),
+    code(comparer, "int 1", "swi 1"),
+  )
+
   for (jump, branch, is_taken) in verdicts(left, right) {
     var machine = load("""
-      {code(comparer, "cmp a, b", "cmp r0, r1")}
+      {comparison}
       {detour}
       {code(comparer, "jmp decide", "b decide")}
       decide: {code(tester, "{jump} taken\nhlt", "{branch} taken\nhalt")}
       taken: {code(tester, "mov c, 1\nhlt", "mov r2, 1\nhalt")}
+      .vector 0, byte_handler
+      .vector 1, word_handler
+      .isa byte
+      byte_handler: add z, 1
+        iret
+      .isa word
+      word_handler: adds r9, r9, 1
+        rfe
       """)
 
     machine.set_register(:r0, left)
