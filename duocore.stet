@@ -60,6 +60,10 @@ const argument_registers: [Register; 4] = [:r0, :r1, :r2, :r3]
 // Runs an image until it halts. To raise interrupts or look at memory, use a Machine.
 pub fn run(image: [u8], max_instructions: Size, options: Options = Options {}) -> Report
     fails BadImage | Fault | StillRunning {
+  claim if succeeds {
+    result.crossing_cycles == result.tally.crossing_cycles(options.prices)
+  }
+
   var processor = Machine.new(image, options.memory_size)
   for index, register in argument_registers {
     processor.set_register(register, options.arguments[index])

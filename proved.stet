@@ -5,7 +5,7 @@ import ./core/header { Line }
 import ./core/isa { Isa, Target }
 import ./core/op { Op }
 import ./core/registers { ByteRegister, Register }
-import ./core/tally { Cause }
+import ./core/tally { Cause, Prices }
 import ./sets/decoder { decode }
 import ./sets/word_set
 
@@ -220,12 +220,16 @@ spec fn stack_change(op: Op) -> Int {
 
 pub fn an_instruction_counts_its_crossing(edit state: Cpu, op: Op) {
   claim is_counted_once(old state, state, cause_of(op))
+  claim state.tally.flag_translations - old state.tally.flag_translations
+    == Int(needs_translation(old state, state, cause_of(op)))
 
   _ = state.execute(op)
 }
 
 pub fn an_interrupt_counts_its_crossing(edit state: Cpu, line: Line) {
   claim is_counted_once(old state, state, :interrupt)
+  claim state.tally.flag_translations - old state.tally.flag_translations
+    == Int(needs_translation(old state, state, :interrupt))
 
   state.enter_interrupt(line)
 }
@@ -239,6 +243,32 @@ spec fn is_counted_once(before: Cpu, after: Cpu, actual: Cause?) -> Bool {
         == Int(has_crossed and into == after.pc.isa and actual == cause)
     }
   }
+}
+
+// The carry reads differently on the two sides, and the flags aren't just being restored.
+spec fn needs_translation(before: Cpu, after: Cpu, cause: Cause?) -> Bool {
+  cause != :interrupt_exit and before.flags.carry(before.pc.isa) != before.flags.carry(after.pc.isa)
+}
+
+// Counts that change in those ways add exactly the crossing's price to the cost, and nothing if the
+// set stayed the same.
+pub proof fn a_crossing_costs_its_price(before: Cpu, after: Cpu, cause: Cause?, prices: Prices) {
+  spec is_translated = needs_translation(before, after, cause)
+  spec price = match (before.pc.isa, after.pc.isa) {
+    (:byte, :word) => prices.into_word
+    (:word, :byte) => prices.into_byte
+    else => 0
+  }
+
+  require is_counted_once(before, after, cause)
+  require after.tally.flag_translations - before.tally.flag_translations == Int(is_translated)
+
+  claim after.tally.crossing_cycles(prices) - before.tally.crossing_cycles(prices)
+    == price + if is_translated { prices.flag_translation } else { 0 }
+}
+
+pub proof fn a_new_tally_costs_nothing(prices: Prices) {
+  claim tally.empty().crossing_cycles(prices) == 0
 }
 
 spec fn cause_of(op: Op) -> Cause? {

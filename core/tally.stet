@@ -31,6 +31,13 @@ pub fn Tally.crossings(self, into: Isa, cause: Cause) -> Int {
 }
 
 pub fn Tally.crossings_into(self, isa: Isa) -> i128 {
+  claim result
+    == @crossings(isa, :jump)
+      + @crossings(isa, :call)
+      + @crossings(isa, :return_from_call)
+      + @crossings(isa, :interrupt)
+      + @crossings(isa, :interrupt_exit)
+
   var total: i128 = 0
   for count in @crossing_counts[Int(isa)] { total += count }
   total
