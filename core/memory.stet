@@ -24,14 +24,37 @@ pub fn Memory.load32(self, address: u32) -> u32 {
   @bytes.le32(address) else fail Problem.outside_memory(address)
 }
 
+pub spec fn Memory.is_marked(self, address: Int) -> Bool {
+  0 <= address < @bytes.size and has_bit(@code_marks[address / 8], address % 8)
+}
+
+// What any number of stores leave true: a marked byte can't change unnoticed.
+pub spec fn Memory.keeps_code_of(self, before: Memory) -> Bool {
+  @bytes.size == before.bytes.size
+    and (@has_code_changed
+      or not before.has_code_changed and every address in 0..@bytes.size {
+        not before.is_marked(address)
+          or (@is_marked(address) and @bytes[address] == before.bytes[address])
+      })
+}
+
 pub inline fn Memory.store(edit self, address: u32, contents: [u8]) {
   claim fails == (address + contents.size > old @bytes.size)
   claim if fails { identical(self, old self) }
+  claim if succeeds {
+    @bytes == (old @bytes)[..address] + contents + (old @bytes)[address + contents.size..]
+  }
+
+  claim @keeps_code_of(old self)
 
   end = Int(address) + contents.size
   if end > @bytes.size { fail Problem.outside_memory(address) }
   @bytes[address..end].copy_from(contents)
   for offset in 0..contents.size by 8 {
+    invariant @has_code_changed or not old @has_code_changed
+    invariant @has_code_changed
+      or every at in Int(address)..min(offset + address, end) { not @is_marked(at) }
+
     if @has_code(offset + address, min(8, contents.size - offset)) { @has_code_changed = true }
   }
 }
@@ -39,15 +62,31 @@ pub inline fn Memory.store(edit self, address: u32, contents: [u8]) {
 inline fn Memory.has_code(self, address: Size, size: Size) -> Bool {
   require size <= 8, address + size <= @bytes.size
 
+  claim result or every at in address..address + size { not @is_marked(at) }
+
   marks = Int(@code_marks.load_le16(address / 8)) >> (address % 8)
   (marks & ((1 << size) - 1)) != 0
 }
 
 pub fn Memory.mark_code(edit self, start: u32, end: u32) {
-  for address in start..end { @code_marks[address / 8] |= u8(1) << (address % 8) }
+  require end <= @bytes.size
+
+  claim every at in 0..@bytes.size {
+    @is_marked(at) == ((old self).is_marked(at) or start <= at < end)
+  }
+
+  for address in start..end {
+    invariant every at in 0..@bytes.size {
+      @is_marked(at) == ((old self).is_marked(at) or start <= at < address)
+    }
+
+    @code_marks[address / 8] |= u8(1) << (address % 8)
+  }
 }
 
 pub fn Memory.unmark_code(edit self, start: u32, end: u32) {
+  require end <= @bytes.size
+
   for address in start..end { @code_marks[address / 8] &= ~(u8(1) << (address % 8)) }
 }
 
