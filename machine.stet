@@ -26,6 +26,7 @@ pub BadImage is Shown {
 pub type Stop = halted | paused
 
 pub type Machine { cpu: Cpu, cache: BlockCache = BlockCache.new() }
+  claim @cache.agrees_with(@cpu.memory)
 
 // Copies an image to address 0 of a zeroed memory, ready to start at the image's entry target.
 pub fn Machine.new(image: [u8], memory_size: MemorySize = default_memory_size) -> Machine

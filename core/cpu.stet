@@ -34,8 +34,12 @@ pub fn Cpu.new(take memory: Memory, entry: Target) -> Cpu {
 // Executes consecutive instructions for as long as control goes onward. Returns how many were
 // completed, and what comes next.
 pub inline fn Cpu.execute_block(edit self, ops: [Op]) -> (Size, Flow) {
+  claim @memory.keeps_code_of(old @memory)
+
   isa = @pc.isa
   for done, op in ops {
+    invariant @memory.keeps_code_of(old @memory)
+
     flow = @execute(op) catch problem {
       count_instructions(edit @tally, isa, done)
       fail problem
@@ -54,6 +58,7 @@ pub inline fn Cpu.execute_block(edit self, ops: [Op]) -> (Size, Flow) {
 pub inline fn Cpu.execute(edit self, op: Op) -> Flow {
   claim never panics except [count_crossing]  // Its counts overflow after 2^63 crossings.
   claim if fails { identical(self, old self) }
+  claim @memory.keeps_code_of(old @memory)
 
   // The other set's own registers are untouched.
   claim if op.stays_in_view(old @pc.isa) {
@@ -147,7 +152,7 @@ pub inline fn Cpu.execute(edit self, op: Op) -> Flow {
 
 pub fn Cpu.enter_interrupt(edit self, line: Line) {
   claim if fails { identical(self, old self) }
-  claim @registers == old @registers and @flags == old @flags
+  claim @registers == old @registers and @flags == old @flags and @memory == old @memory
   claim if succeeds {
     @interrupts.frames
       == old @interrupts.frames + [Frame { line, resume: old @pc, flags: old @flags }]
