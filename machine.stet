@@ -7,6 +7,8 @@ import ./core/isa { Target }
 import ./core/memory { Memory, MemorySize }
 import ./core/registers { Register }
 import ./core/tally { Tally }
+import ./feed { enter_due_interrupt, execute_block, status_after }
+import ./plain { state_of }
 import ./sets/block_cache { BlockCache }
 
 pub const default_memory_size = 1 << 20
@@ -40,8 +42,23 @@ pub fn Machine.new(image: [u8], memory_size: MemorySize = default_memory_size) -
 // Runs until the program halts, or pauses after `max_instructions`. A halt or a fault leaves the
 // machine at that instruction.
 pub fn Machine.run(edit self, max_instructions: Size) -> Stop fails Fault {
+  // It ends just as that many plain steps would, so the cache and the blocks never show.
+  spec whole = plain.run(state_of(old @cpu, :running), max_instructions)
+
+  claim terminates
+  claim if succeeds {
+    whole == state_of(@cpu, if result is :halted { :halted } else { :running })
+  }
+
+  claim if fails fault {
+    whole == state_of(@cpu, :faulted(fault.problem)) and fault.at == @cpu.pc
+  }
+
   var left = max_instructions
   while left > 0 {
+    invariant whole == plain.run(state_of(@cpu, :running), left)
+    decreases left
+
     (count, flow) = @run_block(left) catch problem { fail Fault { at: @cpu.pc, problem } }
     if flow is :halted { return :halted }
     left -= count
@@ -51,9 +68,25 @@ pub fn Machine.run(edit self, max_instructions: Size) -> Stop fails Fault {
 }
 
 inline fn Machine.run_block(edit self, limit: Size) -> (Size, Flow) {
-  if @cpu.interrupts.due() is some(line) { @cpu.enter_interrupt(line) }
+  proved require limit > 0
+
+  spec whole = plain.run(state_of(old @cpu, :running), limit)
+
+  claim if succeeds {
+    result.0 <= limit
+      and (result.0 > 0 or result.1 is :halted)
+      and whole == plain.run(state_of(@cpu, status_after(result.1)), limit - result.0)
+  }
+
+  claim if fails problem { whole == state_of(@cpu, :faulted(problem)) }
+
+  enter_due_interrupt(edit @cpu)
+  spec entered = state_of(@cpu, :running)
+  prove whole == plain.run(entered, limit)
+  proof plain.a_step_with_nothing_due(entered)
   block = @cache.fetch(edit @cpu.memory, @cpu.pc)
-  @cpu.execute_block(@cache.ops[block.first..block.end].first_items(limit))
+  prove state_of(@cpu, :running) == entered
+  execute_block(edit @cpu, @cache.ops[block.first..block.end], limit)
 }
 
 // Raises an interrupt, as a device would. It stays pending until the program can take it.

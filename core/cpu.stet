@@ -8,7 +8,7 @@ import ./isa { Target }
 import ./memory { Memory }
 import ./op { Op }
 import ./registers { Register, Registers, can_name }
-import ./tally { Cause, Tally, count_crossing, count_instructions }
+import ./tally { Cause, Tally, count_crossing }
 
 // `pc` holds the current instruction set too, so assigning it is all that a crossing has to do.
 pub data Cpu {
@@ -31,30 +31,6 @@ pub fn Cpu.new(take memory: Memory, entry: Target) -> Cpu {
   Cpu { registers, pc: entry, memory }
 }
 
-// Executes consecutive instructions for as long as control goes onward. Returns how many were
-// completed, and what comes next.
-pub inline fn Cpu.execute_block(edit self, ops: [Op]) -> (Size, Flow) {
-  claim @memory.keeps_code_of(old @memory)
-
-  isa = @pc.isa
-  for done, op in ops {
-    invariant @memory.keeps_code_of(old @memory)
-
-    flow = @execute(op) catch problem {
-      count_instructions(edit @tally, isa, done)
-      fail problem
-    }
-
-    if flow is :onward { continue }
-    count = if flow is :halted { done } else { done + 1 }
-    count_instructions(edit @tally, isa, count)
-    return (count, flow)
-  }
-
-  count_instructions(edit @tally, isa, ops.size)
-  (ops.size, :onward)
-}
-
 pub inline fn Cpu.execute(edit self, op: Op) -> Flow {
   claim never panics except [count_crossing]  // Its counts overflow after 2^63 crossings.
   claim if fails { identical(self, old self) }
@@ -69,6 +45,13 @@ pub inline fn Cpu.execute(edit self, op: Op) -> Flow {
 
   // The set only changes when control goes elsewhere, so a block is all of one set.
   claim if succeeds and result is not :elsewhere { @pc.isa == old @pc.isa }
+
+  // If control goes onward, the next instruction that was decoded with this one can follow at once.
+  claim if succeeds and result is :onward {
+    @pc.address == op.next
+      and @memory.has_code_changed == old @memory.has_code_changed
+      and (@interrupts.due() is none or (old @interrupts).due() is not none)
+  }
 
   // Nothing but an exit can touch what an interrupt saved, and that only takes the last frame.
   spec frames = old @interrupts.frames

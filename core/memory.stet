@@ -24,6 +24,10 @@ pub fn Memory.load32(self, address: u32) -> u32 {
   @bytes.le32(address) else fail Problem.outside_memory(address)
 }
 
+pub spec fn Memory.without_marks(self) -> Memory {
+  Memory { bytes: @bytes, code_marks: repeated_byte(0, @code_marks.size) }
+}
+
 pub spec fn Memory.is_marked(self, address: Int) -> Bool {
   0 <= address < @bytes.size and has_bit(@code_marks[address / 8], address % 8)
 }
@@ -39,8 +43,13 @@ pub spec fn Memory.keeps_code_of(self, before: Memory) -> Bool {
 }
 
 pub inline fn Memory.store(edit self, address: u32, contents: [u8]) {
+  claim never panics
+  claim terminates
   claim fails == (address + contents.size > old @bytes.size)
-  claim if fails { identical(self, old self) }
+  claim if fails problem {
+    problem == :outside_memory(address) and identical(self, old self)
+  }
+
   claim if succeeds {
     @bytes == (old @bytes)[..address] + contents + (old @bytes)[address + contents.size..]
   }

@@ -1,0 +1,97 @@
+// Feeds the core its interrupts and its blocks, and proves that each amounts to plain steps.
+import ./core/cpu { Cpu, Flow }
+import ./core/op { Op }
+import ./core/tally { count_instructions }
+import ./plain { Status, instructions, state_of }
+import ./sets/block_cache { are_current, code_stays_current, place_of }
+import ./sets/decoder { decode }
+
+// This is the first half of a plain step, after which no other interrupt is due.
+pub inline fn enter_due_interrupt(edit cpu: Cpu) {
+  spec stepped = plain.step(state_of(old cpu, :running))
+
+  claim cpu.memory == old cpu.memory
+  claim if succeeds {
+    cpu.interrupts.due() is none and stepped == plain.step(state_of(cpu, :running))
+  }
+
+  claim if fails problem { stepped == state_of(cpu, :faulted(problem)) }
+
+  spec before = state_of(cpu, :running)
+  if cpu.interrupts.due() is some(line) { cpu.enter_interrupt(line) }
+  prove before.followed_by(plain.after_due_interrupt(before.cpu)) == state_of(cpu, :running)
+  proof plain.a_step_with_nothing_due(state_of(cpu, :running))
+}
+
+// Executes consecutive instructions for as long as control goes onward. Returns how many were
+// completed, and what comes next.
+pub inline fn execute_block(edit cpu: Cpu, block: [Op], limit: Size) -> (Size, Flow) {
+  proved require limit > 0, block.size > 0, are_current(cpu.memory, cpu.pc, block)
+  proved require not cpu.memory.has_code_changed, cpu.interrupts.due() is none
+
+  spec start = old cpu
+  spec whole = plain.run(state_of(start, :running), limit)
+
+  claim cpu.memory.keeps_code_of(start.memory)
+  claim if succeeds {
+    result.0 <= limit
+      and (result.0 > 0 or result.1 is :halted)
+      and whole == plain.run(state_of(cpu, status_after(result.1)), limit - result.0)
+  }
+
+  claim if fails problem { whole == state_of(cpu, :faulted(problem)) }
+
+  isa = cpu.pc.isa
+  ops = block.first_items(limit)
+  for done, op in ops {
+    invariant cpu.memory.keeps_code_of(start.memory) and not cpu.memory.has_code_changed
+    invariant cpu.pc == place_of(start.pc, block, done) and cpu.interrupts.due() is none
+    invariant whole
+      == plain.run(state_of(cpu, :running).adding(instructions(isa, done)), limit - done)
+
+    proof code_stays_current(start.memory, cpu.memory, start.pc, block)
+    prove decode(cpu.memory.bytes, cpu.pc) returns op
+    spec here = state_of(cpu, :running).adding(instructions(isa, done))
+    proof plain.a_step_with_nothing_due(here)
+    prove whole == plain.run(plain.step(here), limit - done - 1)
+    flow = execute_current(edit cpu, op) catch problem {
+      prove plain.step(here) == state_of(cpu, :faulted(problem)).adding(instructions(isa, done))
+      count_instructions(edit cpu.tally, isa, done)
+      prove plain.step(here) == state_of(cpu, :faulted(problem))
+      fail problem
+    }
+
+    prove plain.step(here) == state_of(cpu, status_after(flow))
+      .adding(instructions(isa, done + Int(flow is not :halted)))
+
+    if flow is :onward { continue }
+    count = if flow is :halted { done } else { done + 1 }
+    count_instructions(edit cpu.tally, isa, count)
+    prove plain.step(here) == state_of(cpu, status_after(flow))
+    return (count, flow)
+  }
+
+  count_instructions(edit cpu.tally, isa, ops.size)
+  (ops.size, :onward)
+}
+
+// This is one plain step, apart from counting the instruction.
+inline fn execute_current(edit cpu: Cpu, op: Op) -> Flow {
+  proved require decode(cpu.memory.bytes, cpu.pc) returns op
+
+  spec before = state_of(old cpu, :running)
+  spec stepped = before.followed_by(plain.after_instruction(before.cpu))
+
+  claim if succeeds {
+    stepped == state_of(cpu, status_after(result))
+      .adding(instructions(old cpu.pc.isa, Int(result is not :halted)))
+  }
+
+  claim if fails problem { stepped == state_of(cpu, :faulted(problem)) }
+
+  cpu.execute(op)
+}
+
+pub spec fn status_after(flow: Flow) -> Status {
+  if flow is :halted { :halted } else { :running }
+}
