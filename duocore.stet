@@ -2,6 +2,10 @@
 
 pub module
 
+// No image and no source may crash or hang its host.
+must only panic explicitly
+must terminate
+
 import ./assembler/assembler
 import ./assembler/mistake
 import ./core/fault
@@ -60,6 +64,8 @@ const argument_registers: [Register; 4] = [:r0, :r1, :r2, :r3]
 // Runs an image until it halts. To raise interrupts or look at memory, use a Machine.
 pub fn run(image: [u8], max_instructions: Size, options: Options = Options {}) -> Report
     fails BadImage | Fault | StillRunning {
+  claim never panics except [tally.increase]
+  claim terminates
   claim if succeeds {
     result.crossing_cycles == result.tally.crossing_cycles(options.prices)
   }
@@ -80,4 +86,9 @@ pub fn run(image: [u8], max_instructions: Size, options: Options = Options {}) -
 }
 
 // Makes an image from assembly that may mix both sets.
-pub fn assemble(source: Str) -> List<u8> fails BadSource { assembler.assemble(source) }
+pub fn assemble(source: Str) -> List<u8> fails BadSource {
+  claim never panics
+  claim terminates
+
+  assembler.assemble(source)
+}

@@ -26,17 +26,17 @@ pub inline fn enter_due_interrupt(edit cpu: Cpu) {
 // Executes consecutive instructions for as long as control goes onward. Returns how many were
 // completed, and what comes next.
 pub inline fn execute_block(edit cpu: Cpu, block: [Op], limit: Size) -> (Size, Flow) {
-  proved require limit > 0, block.size > 0, are_current(cpu.memory, cpu.pc, block)
+  require limit > 0, block.size > 0
+  proved require are_current(cpu.memory, cpu.pc, block)
   proved require not cpu.memory.has_code_changed, cpu.interrupts.due() is none
 
   spec start = old cpu
   spec whole = plain.run(state_of(start, :running), limit)
 
   claim cpu.memory.keeps_code_of(start.memory)
+  claim if succeeds { result.0 <= limit and (result.0 > 0 or result.1 is :halted) }
   claim if succeeds {
-    result.0 <= limit
-      and (result.0 > 0 or result.1 is :halted)
-      and whole == plain.run(state_of(cpu, status_after(result.1)), limit - result.0)
+    whole == plain.run(state_of(cpu, status_after(result.1)), limit - result.0)
   }
 
   claim if fails problem { whole == state_of(cpu, :faulted(problem)) }

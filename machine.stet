@@ -45,6 +45,7 @@ pub fn Machine.run(edit self, max_instructions: Size) -> Stop fails Fault {
   // It ends just as that many plain steps would, so the cache and the blocks never show.
   spec whole = plain.run(state_of(old @cpu, :running), max_instructions)
 
+  claim never panics except [tally.increase]
   claim terminates
   claim if succeeds {
     whole == state_of(@cpu, if result is :halted { :halted } else { :running })
@@ -68,14 +69,13 @@ pub fn Machine.run(edit self, max_instructions: Size) -> Stop fails Fault {
 }
 
 inline fn Machine.run_block(edit self, limit: Size) -> (Size, Flow) {
-  proved require limit > 0
+  require limit > 0
 
   spec whole = plain.run(state_of(old @cpu, :running), limit)
 
+  claim if succeeds { result.0 <= limit and (result.0 > 0 or result.1 is :halted) }
   claim if succeeds {
-    result.0 <= limit
-      and (result.0 > 0 or result.1 is :halted)
-      and whole == plain.run(state_of(@cpu, status_after(result.1)), limit - result.0)
+    whole == plain.run(state_of(@cpu, status_after(result.1)), limit - result.0)
   }
 
   claim if fails problem { whole == state_of(@cpu, :faulted(problem)) }

@@ -27,7 +27,8 @@ type Pass {
   header: Map<Size, u32> = Map(),  // The targets that directives have set, by their addresses.
   isa: Isa? = none,
   first_instruction: Target? = none,
-}
+} where header_size <= image.size <= max_memory_size
+  claim every address, _ in @header { address + 4 <= header_size }
 
 fn run_pass(source: Str, take all_labels: Map<Text, u32>?) -> Pass fails BadSource {
   var pass = Pass { all_labels }
@@ -109,6 +110,8 @@ fn Pass.bind_labels(edit self, value: u32) {
 }
 
 fn Pass.set_header(edit self, address: Size, target: u32, name: Str) fails Mistake {
+  require address + 4 <= header_size
+
   if @header.has(address) { fail :defined_twice(name) }
   @header[address] = target
 }

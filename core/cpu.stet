@@ -32,7 +32,7 @@ pub fn Cpu.new(take memory: Memory, entry: Target) -> Cpu {
 }
 
 pub inline fn Cpu.execute(edit self, op: Op) -> Flow {
-  claim never panics except [count_crossing]  // Its counts overflow after 2^63 crossings.
+  claim never panics except [tally.increase]
   claim if fails { identical(self, old self) }
   claim @memory.keeps_code_of(old @memory)
 

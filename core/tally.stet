@@ -51,12 +51,19 @@ pub fn Tally.crossing_cycles(self, prices: Prices = Prices {}) -> i128 {
 
 // These two aren't methods, so that the package's users don't get them with the type.
 pub fn count_instructions(edit tally: Tally, isa: Isa, count: Size) {
-  tally.instruction_counts[Int(isa)] += count
+  increase(edit tally.instruction_counts[Int(isa)], count)
 }
 
 pub fn count_crossing(edit tally: Tally, into: Isa, cause: Cause, flags: Flags) {
-  tally.crossing_counts[Int(into)][Int(cause)] += 1
+  increase(edit tally.crossing_counts[Int(into)][Int(cause)], 1)
 
   // An interrupt's exit gives a set its own flags back, so there's nothing to translate.
-  if cause is not :interrupt_exit { tally.flag_translations += Int(flags.from_subtraction) }
+  if cause is not :interrupt_exit {
+    increase(edit tally.flag_translations, Int(flags.from_subtraction))
+  }
+}
+
+// This is the package's only panic. It would take centuries of running to reach it.
+pub inline fn increase(edit count: Int, amount: Size) {
+  count = count.checked_add(amount) else panic("a count has reached 2^63")
 }

@@ -11,7 +11,7 @@ pub const recent_size = 1024
 
 // The instructions from a target on, as a range of the cache's ops. The target includes its set,
 // since the same bytes mean different things to the two decoders.
-pub data Block { target: u32, first: u32, end: u32 }
+pub data Block { target: u32, first: u32, end: u32 } where first < end
 
 pub type BlockCache {
   pub readonly ops: List<Op>,
@@ -19,9 +19,7 @@ pub type BlockCache {
   recent: [Block?; recent_size],  // A shortcut into `blocks`, by the low bits of the address.
 }
   claim @ops.size < max_ops + max_block_size
-  claim every target, block in @blocks {
-    block.target == target and block.first < block.end <= @ops.size
-  }
+  claim every target, block in @blocks { block.target == target and block.end <= @ops.size }
   claim every slot, shortcut in @recent {
     if shortcut is some(block) {
       @blocks.get(block.target) == block and slot == block.target % recent_size
@@ -84,7 +82,7 @@ pub proof fn cache_survives_stores(cache: BlockCache, before: Memory, after: Mem
 // What `fetch` returns: some instructions that are the ones in memory at `at` now.
 pub spec fn BlockCache.has_ready(self, memory: Memory, at: Target, block: Block) -> Bool {
   not memory.has_code_changed
-    and block.first < block.end <= @ops.size
+    and block.end <= @ops.size
     and are_current(memory, at, @ops[block.first..block.end])
 }
 
