@@ -29,13 +29,12 @@ pub proof fn a_comparison_means_the_same_to_both_sets(left: u32, right: u32, tes
 }
 
 // The core's comparisons and jumps really use those flags, wherever the code goes in between. If
-// there's an `interrupt`, it's taken before the jump, and `handler` is any state at all, in either
+// an interrupt is due, it's taken before the jump, and `handler` is any state at all, in either
 // set, that's about to exit from it.
 pub fn a_jump_acts_on_the_last_comparison(
   take state: Cpu,
   compare: Op,
   between: Op,
-  interrupt: Line?,
   take handler: Cpu,
   exit: Op,
   jump: Op,
@@ -57,7 +56,7 @@ pub fn a_jump_acts_on_the_last_comparison(
   _ = state.execute(compare)
   prove state.flags == flags
   other_instructions_keep_the_flags(edit state, between) catch _ { return true }
-  if interrupt is some(line) {
+  if state.interrupts.due() is some(line) {
     state.enter_interrupt(line) catch _ { return true }
     if handler.interrupts.frames != state.interrupts.frames { return true }
     _ = handler.execute(exit)
@@ -147,6 +146,8 @@ pub fn control_arrives_at_its_target(edit state: Cpu, op: Op) {
 
 // It only faults if the line has no handler.
 pub fn an_interrupt_arrives_at_its_handler(edit state: Cpu, line: Line) {
+  proved require state.interrupts.can_nest(line)
+
   spec handler = (old state).memory.bytes.le32(4 + 4 * line) else 0
 
   claim if handler == 0 { fails } else { succeeds and is_at(state.pc, handler) }
@@ -189,6 +190,7 @@ pub fn an_exit_resumes_what_was_interrupted(
   exit: Op,
 ) -> Bool {
   require exit.action is :exit_interrupt
+  proved require state.interrupts.can_nest(line)
 
   claim succeeds and result
 
@@ -227,6 +229,8 @@ pub fn an_instruction_counts_its_crossing(edit state: Cpu, op: Op) {
 }
 
 pub fn an_interrupt_counts_its_crossing(edit state: Cpu, line: Line) {
+  proved require state.interrupts.can_nest(line)
+
   claim is_counted_once(old state, state, :interrupt)
   claim state.tally.flag_translations - old state.tally.flag_translations
     == Int(needs_translation(old state, state, :interrupt))

@@ -134,6 +134,8 @@ pub inline fn Cpu.execute(edit self, op: Op) -> Flow {
 }
 
 pub fn Cpu.enter_interrupt(edit self, line: Line) {
+  proved require @interrupts.can_nest(line)
+
   claim if fails { identical(self, old self) }
   claim @registers == old @registers and @flags == old @flags and @memory == old @memory
   claim if succeeds {

@@ -89,3 +89,28 @@ test "a missing handler and a stray exit are faults" {
   expect unhandled.run(9) fails Fault { problem: :no_handler(2), .. }
   expect stray.run(9) fails Fault { problem: :not_in_interrupt, .. }
 }
+
+test "all eight lines can nest, in alternating sets, and each exit restores its own flags" {
+  var source = ".isa byte\nint 7\nhlt\n"
+  for line in 0..8 {
+    // Line 0 raises nothing. Each handler adds its own comparison's verdict to the total in r0.
+    (byte_raise, word_raise) = if line > 0 {
+      ("int {line - 1}", "swi {line - 1}")
+    } else {
+      ("", "")
+    }
+
+    handler = code(
+      Isa.all[line % 2],
+      "cmp b, {line}\n{byte_raise}\njae done{line}\nadd a, {1 << line}\ndone{line}: iret",
+      "cmp r1, {line}\n{word_raise}\nbhs done{line}\nadd r0, r0, {1 << line}\ndone{line}: rfe",
+    )
+
+    source.add(".vector {line}, line{line}\nline{line}: {handler}\n")
+  }
+
+  var machine = load(source)
+  machine.set_register(:r1, 3)
+  expect machine.run(99) == :halted and machine.register(:r0) == 0xf0
+  expect machine.tally().crossings_into(:word) == 8 and machine.tally().crossings_into(:byte) == 8
+}
