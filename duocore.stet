@@ -8,6 +8,7 @@ must terminate
 
 import ./assembler/assembler
 import ./assembler/mistake
+import ./core/cpu { Cpu }
 import ./core/fault
 import ./core/flags
 import ./core/header
@@ -15,7 +16,8 @@ import ./core/isa
 import ./core/memory
 import ./core/registers
 import ./core/tally
-import ./machine { default_memory_size }
+import ./machine { default_memory_size, plain_state }
+import ./plain
 
 pub type Machine = machine.Machine
 pub type Stop = machine.Stop
@@ -66,15 +68,22 @@ pub fn run(image: [u8], max_instructions: Size, options: Options = Options {}) -
     fails BadImage | Fault | StillRunning {
   claim never panics except [tally.increase]
   claim terminates
-  claim if succeeds {
-    result.crossing_cycles == result.tally.crossing_cycles(options.prices)
+  claim (fails BadImage) == not (header_size <= image.size <= options.memory_size)
+  claim if load(image, options) returns start {
+    end = plain.run(plain_state(start), max_instructions)
+    match end.status {
+      :halted => succeeds
+        and (every index, register in argument_registers {
+          result.results[index] == end.cpu.registers.get(register)
+        })
+        and plain.counts_of(result.tally) == end.counts
+        and result.crossing_cycles == result.tally.crossing_cycles(options.prices)
+      :faulted(problem) => fails Fault(fault) and fault == Fault { at: end.cpu.pc, problem }
+      :running => fails StillRunning
+    }
   }
 
-  var processor = Machine.new(image, options.memory_size)
-  for index, register in argument_registers {
-    processor.set_register(register, options.arguments[index])
-  }
-
+  var processor = load(image, options)
   if processor.run(max_instructions) is :paused { fail StillRunning { max_instructions } }
   var results = [u32(0); 4]
   for index, register in argument_registers { results[index] = processor.register(register) }
@@ -83,6 +92,33 @@ pub fn run(image: [u8], max_instructions: Size, options: Options = Options {}) -
     tally: processor.tally(),
     crossing_cycles: processor.tally().crossing_cycles(options.prices),
   }
+}
+
+fn load(image: [u8], options: Options) -> Machine fails BadImage {
+  // It's a new machine, apart from the arguments.
+  claim if Machine.new(image, options.memory_size) returns new {
+    succeeds
+      and identical(plain_state(result).cpu, Cpu {
+        ..plain_state(new).cpu,
+        registers: plain_state(result).cpu.registers,
+      })
+      and result.tally() == new.tally()
+      and every register: Register {
+        result.register(register)
+          == if argument_registers.find(register) is some(index) {
+            options.arguments[index]
+          } else {
+            new.register(register)
+          }
+      }
+  }
+
+  var processor = Machine.new(image, options.memory_size)
+  for index, register in argument_registers {
+    processor.set_register(register, options.arguments[index])
+  }
+
+  processor
 }
 
 // Makes an image from assembly that may mix both sets.

@@ -3,12 +3,13 @@ import ./core/cpu { Cpu, Flow }
 import ./core/fault { Fault, Problem }
 import ./core/flags { Flags }
 import ./core/header { Line, entry_address, header_size }
-import ./core/isa { Target }
+import ./core/isa { Isa, Target }
 import ./core/memory { Memory, MemorySize }
-import ./core/registers { Register }
+import ./core/registers { Register, can_name }
 import ./core/tally { Tally }
 import ./feed { enter_due_interrupt, execute_block, status_after }
-import ./plain { state_of }
+import ./plain { State, state_of }
+import ./runs
 import ./sets/block_cache { BlockCache }
 
 pub const default_memory_size = 1 << 20
@@ -30,9 +31,22 @@ pub type Stop = halted | paused
 pub type Machine { cpu: Cpu, cache: BlockCache = BlockCache.new() }
   claim @cache.agrees_with(@cpu.memory)
 
+pub spec fn plain_state(machine: Machine) -> State { state_of(machine.cpu, :running) }
+
 // Copies an image to address 0 of a zeroed memory, ready to start at the image's entry target.
 pub fn Machine.new(image: [u8], memory_size: MemorySize = default_memory_size) -> Machine
     fails BadImage {
+  claim succeeds == (header_size <= image.size <= memory_size)
+  claim if succeeds {
+    result.memory() == image + repeated_byte(0, memory_size - image.size)
+      and image.le32(0) == result.pc().bits()
+      and result.flags() == Flags {}
+      and result.tally() == tally.empty()
+      and every register: Register {
+        result.register(register) == if register is :sp { memory_size } else { 0 }
+      }
+  }
+
   if image.size < header_size { fail :no_header }
   var memory = Memory.new(memory_size)
   memory.store(0, image) catch _ { fail :too_large(image.size, memory_size) }
@@ -55,6 +69,24 @@ pub fn Machine.run(edit self, max_instructions: Size) -> Stop fails Fault {
     whole == state_of(@cpu, :faulted(fault.problem)) and fault.at == @cpu.pc
   }
 
+  // A register can only change if a set that can name it has completed an instruction.
+  claim every register: Register {
+    @register(register) == (old self).register(register) or any isa: Isa {
+      can_name(isa, register) and @tally().instructions(isa) > (old self).tally().instructions(isa)
+    }
+  }
+
+  // A pause comes after exactly that many instructions, and any other end comes sooner.
+  claim if succeeds and result is :paused {
+    instruction_count(self) - instruction_count(old self) == max_instructions
+  } else {
+    instruction_count(self) - instruction_count(old self) < max_instructions
+  }
+
+  // The crossings in the two directions are in step with the set that's running.
+  claim crossing_balance(self) == crossing_balance(old self)
+
+  proof runs.a_run_keeps_the_rules(state_of(@cpu, :running), max_instructions)
   var left = max_instructions
   while left > 0 {
     invariant whole == plain.run(state_of(@cpu, :running), left)
@@ -66,6 +98,16 @@ pub fn Machine.run(edit self, max_instructions: Size) -> Stop fails Fault {
   }
 
   :paused
+}
+
+spec fn instruction_count(machine: Machine) -> Int {
+  machine.tally().instructions(:byte) + machine.tally().instructions(:word)
+}
+
+spec fn crossing_balance(machine: Machine) -> Int {
+  machine.tally().crossings_into(:word)
+    - machine.tally().crossings_into(:byte)
+    - Int(machine.pc().isa is :word)
 }
 
 inline fn Machine.run_block(edit self, limit: Size) -> (Size, Flow) {
@@ -109,5 +151,11 @@ pub fn Machine.memory(self) -> [u8] { @cpu.memory.bytes }
 
 // Writes data or code. It fails, and writes nothing, if the bytes don't all fit.
 pub fn Machine.write(edit self, address: u32, bytes: [u8]) fails Problem {
+  spec before = (old self).memory()
+
+  claim succeeds == (address + bytes.size <= before.size)
+  claim @memory()
+    == if succeeds { before[..address] + bytes + before[address + bytes.size..] } else { before }
+
   @cpu.memory.store(address, bytes)
 }

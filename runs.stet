@@ -1,0 +1,102 @@
+// The rules that hold over any number of plain steps, and so over any call of Machine.run.
+import ./core/registers { Register, can_name }
+import ./plain { SetCounts, State, after_due_interrupt, after_instruction, bare, run, step }
+
+// Only a set that has completed an instruction can have changed its own registers.
+spec fn keeps_idle_registers(before: State, after: State) -> Bool {
+  after.counts.byte.instructions >= before.counts.byte.instructions
+    and after.counts.word.instructions >= before.counts.word.instructions
+    and every register: Register {
+      after.cpu.registers.get(register) == before.cpu.registers.get(register)
+        or (can_name(:byte, register)
+          and after.counts.byte.instructions > before.counts.byte.instructions)
+        or (can_name(:word, register)
+          and after.counts.word.instructions > before.counts.word.instructions)
+    }
+}
+
+spec fn instruction_count(state: State) -> Int {
+  state.counts.byte.instructions + state.counts.word.instructions
+}
+
+// Crossings alternate in direction, so a lost or a doubled one would change this number.
+spec fn crossing_balance(state: State) -> Int {
+  crossings(state.counts.word) - crossings(state.counts.byte) - Int(state.cpu.pc.isa is :word)
+}
+
+spec fn crossings(into: SetCounts) -> Int {
+  into.jumps + into.calls + into.returns + into.interrupts + into.exits
+}
+
+// A machine that has stopped is still at what stopped it, so another step would change nothing.
+spec fn stays_stopped(state: State) -> Bool {
+  state.status is :running or step(State { ..state, status: :running }) == state
+}
+
+pub proof fn a_run_keeps_the_rules(start: State, steps: Int) {
+  require start.status is :running, start.cpu == bare(start.cpu), steps >= 0
+  decreases steps
+
+  spec end = run(start, steps)
+  spec completed = instruction_count(end) - instruction_count(start)
+
+  claim keeps_idle_registers(start, end)
+  claim crossing_balance(end) == crossing_balance(start)
+  claim if end.status is :running { completed == steps } else { completed < steps }
+  claim stays_stopped(end)
+
+  if steps > 0 {
+    a_step_keeps_the_rules(start)
+    if step(start).status is :running { a_run_keeps_the_rules(step(start), steps - 1) }
+  }
+}
+
+proof fn a_step_keeps_the_rules(start: State) {
+  require start.status is :running, start.cpu == bare(start.cpu)
+
+  spec end = step(start)
+
+  claim end.cpu == bare(end.cpu)
+  claim keeps_idle_registers(start, end)
+  claim crossing_balance(end) == crossing_balance(start)
+  claim instruction_count(end) - instruction_count(start) == Int(end.status is :running)
+  claim stays_stopped(end)
+
+  ready = start.followed_by(after_due_interrupt(start.cpu))
+  an_interrupt_keeps_the_rules(start)
+  if ready.status is :running {
+    an_instruction_keeps_the_rules(ready)
+    plain.a_step_with_nothing_due(ready)
+    prove end == step(ready)
+  } else {
+    prove end == ready
+  }
+}
+
+proof fn an_interrupt_keeps_the_rules(start: State) {
+  require start.status is :running, start.cpu == bare(start.cpu)
+
+  spec end = start.followed_by(after_due_interrupt(start.cpu))
+
+  claim end.cpu == bare(end.cpu) and end.cpu.registers == start.cpu.registers
+  claim crossing_balance(end) == crossing_balance(start)
+  claim end.counts.byte.instructions == start.counts.byte.instructions
+  claim end.counts.word.instructions == start.counts.word.instructions
+  claim if end.status is :running {
+    end.cpu.interrupts.due() is none
+  } else {
+    State { ..end, status: :running } == start
+  }
+}
+
+proof fn an_instruction_keeps_the_rules(start: State) {
+  require start.status is :running, start.cpu == bare(start.cpu)
+
+  spec end = start.followed_by(after_instruction(start.cpu))
+
+  claim end.cpu == bare(end.cpu)
+  claim keeps_idle_registers(start, end)
+  claim crossing_balance(end) == crossing_balance(start)
+  claim instruction_count(end) - instruction_count(start) == Int(end.status is :running)
+  claim end.status is :running or State { ..end, status: :running } == start
+}
