@@ -44,12 +44,15 @@ pub inline fn execute_block(edit cpu: Cpu, block: [Op], limit: Size) -> (Size, F
   isa = cpu.pc.isa
   ops = block.first_items(limit)
   for done, op in ops {
+    // No store has touched the block, and no interrupt has come due.
     invariant cpu.memory.keeps_code_of(start.memory) and not cpu.memory.has_code_changed
     invariant cpu.pc == place_of(start.pc, block, done) and cpu.interrupts.due() is none
     invariant whole
       == plain.run(state_of(cpu, :running).adding(instructions(isa, done)), limit - done)
 
     proof code_stays_current(start.memory, cpu.memory, start.pc, block)
+
+    // So this instruction is the one that a plain step would decode.
     prove decode(cpu.memory.bytes, cpu.pc) returns op
     spec here = state_of(cpu, :running).adding(instructions(isa, done))
     proof plain.a_step_with_nothing_due(here)

@@ -89,6 +89,7 @@ pub fn Machine.run(edit self, max_instructions: Size) -> Stop fails Fault {
   proof runs.a_run_keeps_the_rules(state_of(@cpu, :running), max_instructions)
   var left = max_instructions
   while left > 0 {
+    // The plain steps that are left lead to the same end.
     invariant whole == plain.run(state_of(@cpu, :running), left)
     decreases left
 

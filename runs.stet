@@ -67,9 +67,6 @@ proof fn a_step_keeps_the_rules(start: State) {
   if ready.status is :running {
     an_instruction_keeps_the_rules(ready)
     plain.a_step_with_nothing_due(ready)
-    prove end == step(ready)
-  } else {
-    prove end == ready
   }
 }
 

@@ -60,7 +60,6 @@ pub inline fn Memory.store(edit self, address: u32, contents: [u8]) {
   if end > @bytes.size { fail Problem.outside_memory(address) }
   @bytes[address..end].copy_from(contents)
   for offset in 0..contents.size by 8 {
-    invariant @has_code_changed or not old @has_code_changed
     invariant @has_code_changed
       or every at in Int(address)..min(offset + address, end) { not @is_marked(at) }
 
@@ -84,13 +83,7 @@ pub fn Memory.mark_code(edit self, start: u32, end: u32) {
     @is_marked(at) == ((old self).is_marked(at) or start <= at < end)
   }
 
-  for address in start..end {
-    invariant every at in 0..@bytes.size {
-      @is_marked(at) == ((old self).is_marked(at) or start <= at < address)
-    }
-
-    @code_marks[address / 8] |= u8(1) << (address % 8)
-  }
+  for address in start..end { @code_marks[address / 8] |= u8(1) << (address % 8) }
 }
 
 pub fn Memory.unmark_code(edit self, start: u32, end: u32) {

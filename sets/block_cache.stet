@@ -134,7 +134,6 @@ fn BlockCache.decode_block(edit self, edit memory: Memory, at: Target) -> Block 
   var op = decode(memory.bytes, at)
   @ops.push(op)
   while op.may_go_onward() and @ops.size - first < max_block_size {
-    invariant first < @ops.size <= first + max_block_size and @ops[..first] == old @ops
     invariant @ops[@ops.size - 1] == op and op.next <= memory.bytes.size
     invariant every index, each in @ops[first..] {
       decode(memory.bytes, place_of(at, @ops[first..], index)) returns each
@@ -149,8 +148,6 @@ fn BlockCache.decode_block(edit self, edit memory: Memory, at: Target) -> Block 
   spec unmarked = memory
   memory.mark_code(at.address, op.next)
   proof cache_survives_stores(old self, unmarked, memory)
-  proof isa.a_saved_target_keeps_its_isa(at)
-  prove are_current(memory, at, @ops[first..])
   block = Block { target: at.bits(), first: u32(first), end: u32(@ops.size) }
   @blocks[block.target] = block
   block
