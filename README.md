@@ -47,18 +47,28 @@ demo/main.stet drives a Machine: a byte-code sort calls a word-code comparison w
     stet build demo/main.stet -o tmp/demo && tmp/demo
 
 ## What's proved
-These are proved of the decoders and of the core's single instructions, for every state.
-- After a comparison, the tests for equality and for signed and unsigned order give the true answer in either set. A conditional jump goes the same way if a jump, call or return has crossed in between. A sum's carry and a difference's borrow read the same in both sets, and saving and restoring the flags loses nothing.
+**Of whole runs,** for every image and every sequence of the host's calls:
+- `Machine.run` ends exactly as a plain processor would (plain.stet), which takes any interrupt that's due, decodes the bytes that are in memory now and executes them, one instruction at a time. That covers the registers, flags, memory, pending interrupts, tally and any fault. So the cache never shows, and the rules for single instructions below hold at every step of a run.
+- `run` returns that processor's r0 to r3 and its tally, priced as the caller asked, or else its fault or `StillRunning`. It refuses an image only if it's shorter than a header or larger than memory.
+- A register only changes during a run if a set that can name it completes an instruction.
+- A pause comes after exactly `max_instructions`, by the tally. The crossings in the two directions stay in step with the set that's running.
+- `Machine.new` starts with the image, the entry, the registers and the flags that ISA.md gives. `write` stores all of its bytes or none.
+- No image and no source can make `run`, `Machine.run` or `assemble` panic or loop forever, unless a count in the tally reaches 2^63. That's checked at run time, and is the package's only panic. The host can still run out of memory: a `.space` may ask for 2 GiB.
+
+**Of single instructions and interrupts,** for every state (most of these are in proved.stet):
+- After a comparison, or a subtraction without borrow that sets the flags, the tests for equality and for signed and unsigned order give the true answer in either set. A conditional jump goes the same way if control has crossed in between, or an interrupt has been taken and exited. Only arithmetic, a write of the status word or an exit changes the flags.
+- A sum's carry and a difference's borrow read the same in both sets, and saving and restoring the flags loses nothing.
+- Each instruction is decoded with the size that ISA.md gives it, and each jump and call with its target. A taken jump, a call, a return and an interrupt arrive at their target, in the set that its top bit selects.
 - A return resumes just after its call, in the caller's set, if the word that the call pushed is on top of the stack.
-- An interrupt's exit restores the set, the address and the flags that were interrupted. No other instruction can change what was saved.
+- The interrupt that's due is the most urgent pending one, if interrupts are enabled and it's more urgent than every running handler. Its exit restores the set, the address and the flags that were interrupted. No other instruction can change what was saved.
 - No instruction that one set's decoder produces changes a register that only the other set can name.
-- A crossing changes no register, apart from the 4 by which a call or a return moves sp. It's counted once, under its direction and cause, and nothing else is.
-- An instruction that faults changes nothing. No bytes make a decoder panic, and no instruction makes the core panic, short of 2^63 crossings.
+- A crossing changes no register, apart from the 4 by which a call or a return moves sp. It's counted once, under its direction and cause, and nothing else is. It costs its direction's price, and a flag translation's too if the carry reads differently on the other side, except at an interrupt's exit.
+- An instruction that faults changes nothing.
 
 ## What's only tested
-That each opcode means what ISA.md says is only tested. So are the loop that feeds the core, its cache of decoded instructions, when interrupts are taken, the counts of instructions and flag translations, the prices and the assembler. Indexes and conversions in the cache and the assembler are checked at run time.
+The plain processor uses the package's own decoders and core, so the proofs don't say that each opcode does what ISA.md says. Apart from the rules above, that's only tested: which operation, registers and condition an opcode stands for, what it computes, and which fault it gets. So are `raise`, `set_register`, the state of interrupts at the start, the default prices, and the bytes and messages that the assembler produces.
 
-The main test runs random images, which fault, overwrite their own code and take interrupts, beside a plain model that has two separate processors and copies its registers at each crossing.
+The main test runs random images, which fault, overwrite their own code and take interrupts, beside an independent model that has two separate processors and copies its registers at each crossing. It runs them both packed into a small memory and spread out so that their addresses collide in the cache.
 
 ## Speed
 On one server core, bench/main.stet measures 400 to 500 million instructions a second in either set, and 200 to 300 million in code that crosses every few instructions. Overwriting code that has been decoded empties the cache, so a short loop that does so on every pass runs at about 25 million.
