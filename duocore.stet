@@ -73,7 +73,7 @@ pub fn run(image: [u8], max_instructions: Size, options: Options = Options {}) -
     end = plain.run(plain_state(start), max_instructions)
     match end.status {
       :halted => succeeds
-        and (every index, register in argument_registers {
+        and (every index, register in [Register.r0, :r1, :r2, :r3] {
           result.results[index] == end.cpu.registers.get(register)
         })
         and plain.counts_of(result.tally) == end.counts
@@ -105,7 +105,7 @@ fn load(image: [u8], options: Options) -> Machine fails BadImage {
       and result.tally() == new.tally()
       and every register: Register {
         result.register(register)
-          == if argument_registers.find(register) is some(index) {
+          == if [Register.r0, :r1, :r2, :r3].find(register) is some(index) {
             options.arguments[index]
           } else {
             new.register(register)
