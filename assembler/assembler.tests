@@ -45,3 +45,8 @@ test complaint {
   "top: .u8 0\ntop:"    => "line 2: `top` is defined twice"
   ".entry 1\n.entry 2"  => "line 2: `.entry` is defined twice"
 }
+
+test "an index register isn't blamed on the other set" {
+  expect complaint(".isa word\nldr r0, [r1+r2]")
+    == "line 2: `r2` is a register, but only a number or a label can go here"
+}
