@@ -50,3 +50,26 @@ test "an index register isn't blamed on the other set" {
   expect complaint(".isa word\nldr r0, [r1+r2]")
     == "line 2: `r2` is a register, but only a number or a label can go here"
 }
+
+const byte_names = "a b c d x y z sp al bl cl dl ah bh ch dh"
+const word_names = "r0 r1 r2 r3 r4 r5 r6 r7 r8 r9 r10 r11 r12 r13 r14 sp"
+
+test "a name is blamed on the other set just when it's theirs alone, and a register could go there" {
+  (isa, own_names, load) = each(("byte", byte_names, "ld a"), ("word", word_names, "ldr r0"))
+  name = each("{byte_names} {word_names}".words().map(word => Text(word)))
+  is_foreign = not own_names.words().has(name)
+  for line in ["push {name}", "mov sp, {name}", "{load}, [{name}]", "{load}, [{name}+4]"] {
+    expect complaint(".isa {isa}\n{line}").contains("other instruction set") == is_foreign
+  }
+
+  for line in [
+    "{load}, [sp+{name}]",
+    "{load}, [sp-{name}]",
+    ".u32 0, {name}",
+    ".entry {name}",
+    ".vector 0, {name}",
+  ] {
+    expect complaint(".isa {isa}\n{line}")
+      == "line 2: `{name}` is a register, but only a number or a label can go here"
+  }
+}
