@@ -8,6 +8,7 @@ pub type Mistake =
   | wrong_operands(Text)
   | bad_operand(Text)
   | foreign_register(Text)
+  | register_as_value(Text)
   | bad_label(Text)
   | unknown_label(Text)
   | defined_twice(Text)
@@ -25,6 +26,7 @@ pub Mistake is Shown {
       :wrong_operands(name) => "`{name}` doesn't take these operands"
       :bad_operand(text) => "can't read the operand `{text}`"
       :foreign_register(name) => "only the other instruction set has the name `{name}`"
+      :register_as_value(name) => "`{name}` is a register, but only a number or a label can go here"
       :bad_label(name) => "`{name}` can't be a label's name"
       :unknown_label(name) => "there's no label `{name}`"
       :defined_twice(name) => "`{name}` is defined twice"

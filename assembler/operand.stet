@@ -14,24 +14,27 @@ const name_characters = ascii_set_where(c => c is 'a'..='z' | 'A'..='Z' | '0'..=
 const signs = ascii_set("+-")
 
 pub fn parse_operand(text: Str, isa: Isa, label_value: fn(Str) -> u32?) -> Operand fails Mistake {
-  if register_named(text, isa) is some(register) { return register }
+  if parse_register(text, isa) is some(register) { return register }
   opened = text.strip_prefix("[") else return :value(parse_value(text, label_value))
   inside = opened.strip_suffix("]") else fail :bad_operand(text)
   sign_at = inside.find_in(signs) else inside.size
   name = inside[..sign_at].trim()
-  some(:register(base)) = register_named(name, isa) else {
-    is_foreign = is_register(name) and register_named(name, isa) is none
-    fail if is_foreign { Mistake.foreign_register(name) } else { Mistake.bad_operand(text) }
-  }
-
+  some(:register(base)) = parse_register(name, isa) else fail :bad_operand(text)
   if sign_at == inside.size { return :memory(base, 0) }
   offset = parse_value(inside[sign_at + 1..].trim(), label_value)
   :memory(base, if inside[sign_at] == '-' { 0 -% offset } else { offset })
 }
 
+// Returns none if neither set has a register or a lane of this name.
+fn parse_register(name: Str, isa: Isa) -> Operand? fails Mistake {
+  register = register_named(name, isa)
+  if register is none and is_register(name) { fail :foreign_register(name) }
+  register
+}
+
 // Reads a label, or a number that fits in 32 bits with or without a sign.
 pub fn parse_value(text: Str, label_value: fn(Str) -> u32?) -> u32 fails Mistake {
-  if is_register(text) { fail :foreign_register(text) }
+  if is_register(text) { fail :register_as_value(text) }
   if is_label(text) { return label_value(text) else fail :unknown_label(text) }
   u32.wrap(parse_number(text, -0x8000_0000, 0xffff_ffff))
 }
