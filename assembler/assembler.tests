@@ -73,3 +73,9 @@ test "a name is blamed on the other set just when it's theirs alone, and a regis
       == "line 2: `{name}` is a register, but only a number or a label can go here"
   }
 }
+
+test "a missing label isn't reported as a number that's out of range" {
+  expect complaint(".isa byte\nint timer") == "line 2: there's no label `timer`"
+  expect complaint("total: .space 40000\n.isa word\nmov r0, totl")
+    == "line 3: there's no label `totl`"
+}
