@@ -79,3 +79,41 @@ test "a missing label isn't reported as a number that's out of range" {
   expect complaint("total: .space 40000\n.isa word\nmov r0, totl")
     == "line 3: there's no label `totl`"
 }
+
+// Every kind of place that takes a value, which is written as a `?`.
+const value_places: List<(Text, Text)> = [
+  ("byte", "int ?"),
+  ("byte", "call ?"),
+  ("byte", "add a, ?"),
+  ("byte", "ld a, [b+?]"),
+  ("byte", "st al, [b-?]"),
+  ("word", "swi ?"),
+  ("word", "mov r0, ?"),
+  ("word", "movt r0, ?"),
+  ("word", "li r0, ?"),
+  ("word", "cmp r0, ?"),
+  ("word", "adds r0, r1, ?"),
+  ("word", "ldr r0, [r1+?]"),
+  ("word", "strb r0, [r1-?]"),
+  ("word", "bcc ?"),
+  ("word", "bl ?"),
+  ("word", ".u32 ?"),
+  ("word", ".entry ?"),
+  ("word", ".vector 0, ?"),
+]
+
+test "a label is judged by its own value alone, wherever it's used" {
+  (isa, place) = each(value_places)
+
+  // These put the place on each side of what a signed half, an unsigned one and a branch can hold.
+  padding = each(0, 0x8000, 0x1_0000, 0x40_0004)
+  source = "early: .space {padding}\n.isa {isa}\n{place}\nnop\nlate:"
+  expect complaint(source.replace("?", "missing")) == "line 3: there's no label `missing`"
+
+  end = padding + assemble(".isa {isa}\n{place.replace("?", "0")}\nnop").size
+  for (label, value) in [("early", header_size), ("late", end)] {
+    (by_label, by_number) = (source.replace("?", label), source.replace("?", "{value}"))
+    expect complaint(by_label) == complaint(by_number)
+    if complaint(by_number) == "accepted" { expect assemble(by_label) == assemble(by_number) }
+  }
+}
