@@ -91,7 +91,8 @@ fn Pass.instruction(edit self, mnemonic: Str, texts: [Str]) fails Mistake {
   at = Target { isa, address: u32(@image.size) }
   if @first_instruction is none { @first_instruction = at }
   @bind_labels(at.bits())
-  operands = texts.map(text => parse_operand(text, isa, name => @label_value(name)))
+  stand_in = encode.value_that_fits(mnemonic, at)
+  operands = texts.map(text => parse_operand(text, isa, name => @label_value(name, stand_in)))
   @append(encode.encode(mnemonic, operands, at))
 }
 
@@ -117,13 +118,13 @@ fn Pass.set_header(edit self, address: Size, target: u32, name: Str) fails Mista
 }
 
 fn Pass.value(self, text: Str) -> u32 fails Mistake {
-  parse_value(text, name => @label_value(name))
+  parse_value(text, name => @label_value(name, stand_in: 0))
 }
 
-// In the first pass, the current address stands in for a label that's still to come. It fits any
-// field that the label will fit.
-fn Pass.label_value(self, name: Str) -> u32? {
-  if @all_labels is some(all) { all.get(name) } else { @labels.get(name) else u32(@image.size) }
+// The first pass uses `stand_in` for a label that it hasn't met. That has to fit the field, so that
+// it's left to the second pass to say whether the label exists, and whether it fits.
+fn Pass.label_value(self, name: Str, stand_in: u32) -> u32? {
+  if @all_labels is some(all) { all.get(name) } else { @labels.get(name) else stand_in }
 }
 
 fn Pass.finish(edit self) fails Mistake {

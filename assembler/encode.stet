@@ -14,6 +14,14 @@ pub fn encode(mnemonic: Str, operands: [Operand], at: Target) -> List<u8> fails 
   }
 }
 
+// A value that this instruction always has room for. A word branch only reaches what's near it.
+pub fn value_that_fits(mnemonic: Str, at: Target) -> u32 {
+  is_word_branch = at.isa is :word
+    and word_set.instructions.any(row => row.form is :branch and row.mnemonic == mnemonic)
+
+  if is_word_branch { at.bits() } else { 0 }
+}
+
 fn encode_byte(mnemonic: Str, operands: [Operand]) -> List<u8> fails Mistake {
   candidates = byte_set.instructions.filter(row => row.mnemonic == mnemonic)
   if candidates.is_empty() { fail :unknown_instruction(mnemonic) }
