@@ -33,7 +33,7 @@ That prints `8, with 7 cycles spent on crossings`. By default it costs 2 cycles 
 
 | Call | What it does |
 |-|-|
-| `assemble(source)` | Returns an image, or fails with the line and its mistake |
+| `assemble(source, max_image_size)` | Returns an image, or fails with the line and its mistake. Pass the limit if you don't trust the source, since without it one `.space` can ask for 2 GiB |
 | `run(image, max_instructions, options)` | Runs to the halt, and returns r0 to r3, a tally and the crossings' cycles. It fails on a bad image, on a fault, or if the program doesn't halt in time |
 | `Machine.new(image, memory_size)` | Loads an image for you to drive |
 | `machine.run(max_instructions)` | Returns `:halted` or `:paused`, or fails with a fault |
@@ -53,7 +53,8 @@ demo/main.stet drives a Machine: a byte-code sort calls a word-code comparison w
 - A register only changes during a run if a set that can name it completes an instruction.
 - A pause comes after exactly `max_instructions`, by the tally. The crossings in the two directions stay in step with the set that's running.
 - `Machine.new` starts with the image, the entry, the registers and the flags that ISA.md gives. `write` stores all of its bytes or none.
-- No image and no source can make `run`, `Machine.run` or `assemble` panic or loop forever, unless a count in the tally reaches 2^63. That's checked at run time, and is the package's only panic. The host can still run out of memory: a `.space` may ask for 2 GiB.
+- No image and no source can make `run`, `Machine.run` or `assemble` panic or loop forever, unless a count in the tally reaches 2^63. That's checked at run time, and is the package's only panic.
+- `assemble` never makes an image that's larger than `max_image_size`.
 
 **Of single instructions and interrupts,** for every state (most of these are in proved.stet):
 - After a comparison, or a subtraction without borrow that sets the flags, the tests for equality and for signed and unsigned order give the true answer in either set. A conditional jump goes the same way if control has crossed in between, or an interrupt has been taken and exited. Only arithmetic, a write of the status word or an exit changes the flags.

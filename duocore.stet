@@ -121,10 +121,13 @@ fn load(image: [u8], options: Options) -> Machine fails BadImage {
   processor
 }
 
-// Makes an image from assembly that may mix both sets.
-pub fn assemble(source: Str) -> List<u8> fails BadSource {
+// Makes an image from assembly that may mix both sets. One `.space` can ask for 2 GiB, so pass a
+// `max_image_size` if you don't trust the source.
+pub fn assemble(source: Str, max_image_size: MemorySize = memory.max_memory_size) -> List<u8>
+    fails BadSource {
   claim never panics
   claim terminates
+  claim if succeeds { header_size <= result.size <= max_image_size }
 
-  assembler.assemble(source)
+  assembler.assemble(source, max_image_size)
 }

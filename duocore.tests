@@ -61,3 +61,24 @@ test complaint {
 
 expect complaint(assemble(".isa word\nret"))
   == "word code at 0x0024: an access at 0x0040 goes past the end of memory"
+
+test "an image may fill max_image_size, and the line that would pass it is refused" {
+  last_line = each(".space 9", ".u8 1, 2", ".u32 1, 2", "add a, 1", "nop\n.isa word\nli r0, 1")
+  source = ".isa byte\nnop\n{last_line}"
+  image = assemble(source)
+  expect assemble(source, image.size) == image
+  expect assemble(source, image.size - 1) fails BadSource { line, mistake }
+    and line == source.lines().size
+    and mistake == :image_too_large(image.size - 1)
+}
+
+test "a limit needs room for the header, and stops the largest `.space`" {
+  expect assemble(".entry 0", header_size).size == header_size
+  expect assemble(".entry 0", each(0, header_size - 1)) fails BadSource {
+    line: 1,
+    mistake: :image_too_large(_),
+  }
+
+  message = "{assemble(".entry 0\n.space 2147483000", 4096).size}" catch bad { "{bad}" }
+  expect message == "line 2: the image doesn't fit in max_image_size (4096)"
+}

@@ -1,7 +1,7 @@
 // Assembles a source that mixes both instruction sets into one image. ISA.md gives the syntax.
 import ../core/header { entry_address, header_size, line_count }
 import ../core/isa { Isa, Target }
-import ../core/memory { max_memory_size }
+import ../core/memory { MemorySize, max_memory_size }
 import ./encode
 import ./mistake { Mistake }
 import ./operand { is_label, parse_number, parse_operand, parse_value }
@@ -13,13 +13,19 @@ pub BadSource is Shown {
 }
 
 // No size depends on a label, so one pass finds the labels and a second one uses them.
-pub fn assemble(source: Str) -> List<u8> fails BadSource {
-  draft = run_pass(source, none)
-  finished = run_pass(source, draft.labels)
+pub fn assemble(source: Str, max_image_size: MemorySize = max_memory_size) -> List<u8>
+    fails BadSource {
+  if max_image_size < header_size {
+    fail BadSource { line: 1, mistake: :image_too_large(max_image_size) }
+  }
+
+  draft = run_pass(source, max_image_size, none)
+  finished = run_pass(source, max_image_size, draft.labels)
   finished.image
 }
 
 type Pass {
+  max_image_size: MemorySize,
   all_labels: Map<Text, u32>?,  // This is none in the first pass.
   labels: Map<Text, u32> = Map(),
   waiting_labels: Set<Text> = Set(),  // These get their value from whatever is placed next.
@@ -27,11 +33,16 @@ type Pass {
   header: Map<Size, u32> = Map(),  // The targets that directives have set, by their addresses.
   isa: Isa? = none,
   first_instruction: Target? = none,
-} where header_size <= image.size <= max_memory_size
+} where header_size <= image.size <= max_image_size
   claim every address, _ in @header { address + 4 <= header_size }
 
-fn run_pass(source: Str, take all_labels: Map<Text, u32>?) -> Pass fails BadSource {
-  var pass = Pass { all_labels }
+fn run_pass(source: Str, max_image_size: MemorySize, take all_labels: Map<Text, u32>?) -> Pass
+    fails BadSource {
+  require max_image_size >= header_size
+
+  claim if succeeds { result.max_image_size == max_image_size }
+
+  var pass = Pass { max_image_size, all_labels }
   lines = source.lines()
   for index, line in lines {
     pass.read_line(line) catch mistake { fail BadSource { line: index + 1, mistake } }
@@ -73,7 +84,8 @@ fn Pass.directive(edit self, name: Str, operands: [Str]) fails Mistake {
     (".u8", [_, ..]) => @place_data(operands.map(text => u8.wrap(parse_number(text, -128, 255))))
     (".u32", [_, ..]) => for text in operands { @place_data(@value(text).le_bytes()) }
     (".space", [text]) => {
-      size = parse_number(text, 0, max_memory_size - @image.size)
+      size = parse_number(text, 0, max_memory_size)
+      @check_room(size)
       @bind_labels(u32(@image.size))
       @image.grow_by(size, 0)
     }
@@ -102,8 +114,12 @@ fn Pass.place_data(edit self, bytes: [u8]) fails Mistake {
 }
 
 fn Pass.append(edit self, bytes: [u8]) fails Mistake {
-  if @image.size + bytes.size > max_memory_size { fail :image_too_large }
+  @check_room(bytes.size)
   @image.extend(bytes)
+}
+
+fn Pass.check_room(self, size: Size) fails Mistake {
+  if @image.size + size > @max_image_size { fail :image_too_large(@max_image_size) }
 }
 
 fn Pass.bind_labels(edit self, value: u32) {

@@ -14,7 +14,7 @@ pub type Mistake =
   | defined_twice(Text)
   | out_of_range(low: Int, high: Int)
   | branch_too_far
-  | image_too_large
+  | image_too_large(max_image_size: Size)
 
 pub Mistake is Shown {
   fn text(self) -> Text {
@@ -32,7 +32,8 @@ pub Mistake is Shown {
       :defined_twice(name) => "`{name}` is defined twice"
       :out_of_range(low, high) => "the number has to be from {low} to {high}"
       :branch_too_far => "the target is out of a branch's reach, so put it in a register with `li`"
-      :image_too_large => "the image is larger than any memory"
+      :image_too_large(max_image_size) =>
+        "the image doesn't fit in max_image_size ({max_image_size})"
     }
   }
 }
