@@ -19,9 +19,15 @@ pub fn assemble(source: Str, max_image_size: MemorySize = max_memory_size) -> Li
     fail BadSource { line: 1, mistake: :image_too_large(max_image_size) }
   }
 
-  draft = run_pass(source, max_image_size, none)
-  finished = run_pass(source, max_image_size, draft.labels)
-  finished.image
+  labels = find_labels(source, max_image_size)
+  run_pass(source, max_image_size, labels).image
+}
+
+// This pass's image is freed on return, so that two are never held at once.
+fn find_labels(source: Str, max_image_size: MemorySize) -> Map<Text, u32> fails BadSource {
+  require max_image_size >= header_size
+
+  run_pass(source, max_image_size, none).labels
 }
 
 type Pass {
