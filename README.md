@@ -58,7 +58,7 @@ demo/main.stet drives a Machine: a byte-code sort calls a word-code comparison w
 
 **Of single instructions and interrupts,** for every state (most of these are in proved.stet):
 - After a comparison, or a subtraction without borrow that sets the flags, the tests for equality and for signed and unsigned order give the true answer in either set. A conditional jump goes the same way if control has crossed in between, or an interrupt has been taken and exited. Only arithmetic, a write of the status word or an exit changes the flags.
-- A sum's carry and a difference's borrow read the same in both sets, and saving and restoring the flags loses nothing.
+- Either set can finish a 64-bit sum or difference that the other began. A set that reads its status word and later writes it back gets the same flags.
 - Each instruction is decoded with the size that ISA.md gives it, and each jump and call with its target. A taken jump, a call, a return and an interrupt arrive at their target, in the set that its top bit selects.
 - A return resumes just after its call, in the caller's set, if the word that the call pushed is on top of the stack.
 - The interrupt that's due is the most urgent pending one, if interrupts are enabled and it's more urgent than every running handler. Its exit restores the set, the address and the flags that were interrupted. No other instruction can change what was saved.

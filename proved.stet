@@ -1,6 +1,7 @@
 // The rules that take several calls to state. This file is only here for its proofs.
 import ./core/alu
 import ./core/cpu { Cpu }
+import ./core/flags { saved_flags_come_back_whole }
 import ./core/header { Line }
 import ./core/isa { Isa, Target }
 import ./core/op { Op }
@@ -45,12 +46,7 @@ pub fn a_jump_acts_on_the_last_comparison(
 
   claim succeeds and result
 
-  right = if compare.right is some(register) {
-    state.registers.get(register)
-  } else {
-    compare.constant
-  }
-
+  right = operand(state, compare)
   flags = alu.subtract(state.registers.get(compare.left), right, false).flags
   at_home = flags.meet(jump.condition, state.pc.isa)
   _ = state.execute(compare)
@@ -88,6 +84,51 @@ spec fn may_change_flags(op: Op) -> Bool {
 pub proof fn no_carry_is_lost_or_invented(left: u32, right: u32, extra: Bool, reader: Isa) {
   claim alu.add(left, right, extra).flags.carry(reader) == (left + right + Int(extra) > 0xffff_ffff)
   claim alu.subtract(left, right, extra).flags.borrow(reader) == (left < right + Int(extra))
+}
+
+// The core's instructions really use that carry. `finisher` is any state at all, in either set,
+// that has the flags which the low words left.
+pub fn either_set_can_finish_a_long_sum_or_difference(
+  take starter: Cpu,
+  low: Op,
+  take finisher: Cpu,
+  high: Op,
+) -> Bool {
+  require low.sets_flags
+  require (low.action, high.action) is (:add, :add_with_carry) | (:subtract, :subtract_with_borrow)
+
+  claim succeeds and result
+
+  left = long(finisher.registers.get(high.left), starter.registers.get(low.left))
+  right = long(operand(finisher, high), operand(starter, low))
+  _ = starter.execute(low)
+  if finisher.flags != starter.flags { return true }
+  _ = finisher.execute(high)
+  long(finisher.registers.get(high.to), starter.registers.get(low.to))
+    == if low.action is :add { left +% right } else { left -% right }
+}
+
+fn long(high: u32, low: u32) -> u64 { u64(high) * 0x1_0000_0000 + low }
+
+// `restorer` is any state at all, in the same set, that writes back the status word that was read.
+pub fn a_set_gets_back_the_flags_that_it_saved(
+  take saver: Cpu,
+  save: Op,
+  take restorer: Cpu,
+  restore: Op,
+) -> Bool {
+  require save.action is :read_flags, restore.action is :write_flags
+  require restorer.pc.isa == saver.pc.isa
+
+  claim succeeds and result
+
+  (flags, set) = (saver.flags, saver.pc.isa)
+  _ = saver.execute(save)
+  prove saver.registers.get(save.to) == flags.status(set)
+  proof saved_flags_come_back_whole(flags, set)
+  if operand(restorer, restore) != saver.registers.get(save.to) { return true }
+  _ = restorer.execute(restore)
+  restorer.flags == flags
 }
 
 // ISA.md's reading of a target: bit 31 is the set, and the rest is the address.
@@ -155,7 +196,7 @@ pub fn an_interrupt_arrives_at_its_handler(edit state: Cpu, line: Line) {
   state.enter_interrupt(line)
 }
 
-spec fn operand(state: Cpu, op: Op) -> u32 {
+fn operand(state: Cpu, op: Op) -> u32 {
   if op.right is some(register) { state.registers.get(register) } else { op.constant }
 }
 
