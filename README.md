@@ -64,10 +64,10 @@ demo/main.stet drives a Machine: a byte-code sort calls a word-code comparison w
 - The interrupt that's due is the most urgent pending one, if interrupts are enabled and it's more urgent than every running handler. Its exit restores the set, the address and the flags that were interrupted. No other instruction can change what was saved.
 - No instruction that one set's decoder produces changes a register that only the other set can name.
 - A crossing changes no register, apart from the 4 by which a call or a return moves sp. It's counted once, under its direction and cause, and nothing else is. It costs its direction's price, and a flag translation's too if the carry reads differently on the other side, except at an interrupt's exit.
-- An instruction that faults changes nothing.
+- An instruction faults exactly when ISA.md says that it does, and then it changes nothing.
 
 ## What's only tested
-The plain processor uses the package's own decoders and core, so the proofs don't say that each opcode does what ISA.md says. Apart from the rules above, that's only tested: which operation, registers and condition an opcode stands for, what it computes, and which fault it gets. So are `raise`, `set_register`, the state of interrupts at the start, the default prices, and the bytes and messages that the assembler produces.
+The plain processor uses the package's own decoders and core, so the proofs don't say that each opcode does what ISA.md says. Apart from the rules above, that's only tested: which operation, registers and condition an opcode stands for, what it computes, and which fault is reported for code that can't be decoded. So are `raise`, `set_register`, the state of interrupts at the start, the default prices, and the bytes and messages that the assembler produces.
 
 The main test runs random images, which fault, overwrite their own code and take interrupts, beside an independent model that has two separate processors and copies its registers at each crossing. It runs them both packed into a small memory and spread out so that their addresses collide in the cache.
 
