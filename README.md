@@ -52,7 +52,7 @@ demo/main.stet drives a Machine: a byte-code sort calls a word-code comparison w
 - `run` returns that processor's r0 to r3 and its tally, priced as the caller asked, or else its fault or `StillRunning`. It refuses an image only if it's shorter than a header or larger than memory.
 - A register only changes during a run if a set that can name it completes an instruction.
 - A pause comes after exactly `max_instructions`, by the tally. The crossings in the two directions stay in step with the set that's running.
-- `Machine.new` starts with the image, the entry, the registers and the flags that ISA.md gives. `write` stores all of its bytes or none.
+- `Machine.new` starts with the image, the entry, the registers, the flags and the state of interrupts that ISA.md gives. `write` stores all of its bytes or none. `raise` and `set_register` change just what they name.
 - No image and no source can make `run`, `Machine.run` or `assemble` panic or loop forever, unless a count in the tally reaches 2^63. That's checked at run time, and is the package's only panic.
 - `assemble` never makes an image that's larger than `max_image_size`.
 
@@ -61,13 +61,13 @@ demo/main.stet drives a Machine: a byte-code sort calls a word-code comparison w
 - Either set can finish a 64-bit sum or difference that the other began. A set that reads its status word and later writes it back gets the same flags.
 - Each instruction is decoded with the size that ISA.md gives it, and each jump and call with its target. A taken jump, a call, a return and an interrupt arrive at their target, in the set that its top bit selects.
 - A return resumes just after its call, in the caller's set, if the word that the call pushed is on top of the stack.
-- The interrupt that's due is the most urgent pending one, if interrupts are enabled and it's more urgent than every running handler. Its exit restores the set, the address and the flags that were interrupted. No other instruction can change what was saved.
+- The interrupt that's due is the most urgent pending one, if interrupts are enabled and it's more urgent than every running handler. Its exit restores the set, the address and the flags that were interrupted, and enables interrupts. No other instruction can change what was saved.
 - No instruction that one set's decoder produces changes a register that only the other set can name.
 - A crossing changes no register, apart from the 4 by which a call or a return moves sp. It's counted once, under its direction and cause, and nothing else is. It costs its direction's price, and a flag translation's too if the carry reads differently on the other side, except at an interrupt's exit.
 - An instruction faults exactly when ISA.md says that it does, and then it changes nothing.
 
 ## What's only tested
-The plain processor uses the package's own decoders and core, so the proofs don't say that each opcode does what ISA.md says. Apart from the rules above, that's only tested: which operation, registers and condition an opcode stands for, what it computes, and which fault is reported for code that can't be decoded. So are `raise`, `set_register`, the state of interrupts at the start, the default prices, and the bytes and messages that the assembler produces.
+The plain processor uses the package's own decoders and core, so the proofs don't say that each opcode does what ISA.md says. Apart from the rules above, that's only tested: which operation, registers and condition an opcode stands for, what it computes, and which fault is reported for code that can't be decoded. So are the default prices, and the bytes and messages that the assembler produces.
 
 The main test runs random images, which fault, overwrite their own code and take interrupts, beside an independent model that has two separate processors and copies its registers at each crossing. It runs them both packed into a small memory and spread out so that their addresses collide in the cache.
 

@@ -33,6 +33,16 @@ pub type Machine { cpu: Cpu, cache: BlockCache = BlockCache.new() }
 
 pub spec fn plain_state(machine: Machine) -> State { state_of(machine.cpu, :running) }
 
+// The claims about runs are about that state, so the methods that read a Machine have to show it.
+pub proof fn the_host_sees_the_plain_state(machine: Machine, register: Register) {
+  spec state = plain_state(machine)
+
+  claim machine.pc() == state.cpu.pc and machine.flags() == state.cpu.flags
+  claim machine.register(register) == state.cpu.registers.get(register)
+  claim machine.memory() == state.cpu.memory.bytes
+  claim plain.counts_of(machine.tally()) == state.counts
+}
+
 // Copies an image to address 0 of a zeroed memory, ready to start at the image's entry target.
 pub fn Machine.new(image: [u8], memory_size: MemorySize = default_memory_size) -> Machine
     fails BadImage {
@@ -45,6 +55,12 @@ pub fn Machine.new(image: [u8], memory_size: MemorySize = default_memory_size) -
       and every register: Register {
         result.register(register) == if register is :sp { memory_size } else { 0 }
       }
+  }
+
+  claim if succeeds {
+    result.cpu.interrupts.is_enabled
+      and result.cpu.interrupts.frames.is_empty()
+      and every line: Line { not result.cpu.interrupts.is_pending(line) }
   }
 
   if image.size < header_size { fail :no_header }
@@ -133,7 +149,18 @@ inline fn Machine.run_block(edit self, limit: Size) -> (Size, Flow) {
 }
 
 // Raises an interrupt, as a device would. It stays pending until the program can take it.
-pub fn Machine.raise(edit self, line: Line) { @cpu.interrupts.raise(line) }
+pub fn Machine.raise(edit self, line: Line) {
+  spec before = old @cpu.interrupts
+
+  claim every each: Line {
+    @cpu.interrupts.is_pending(each) == (each == line or before.is_pending(each))
+  }
+
+  claim @cpu.interrupts.is_enabled == before.is_enabled and @cpu.interrupts.frames == before.frames
+  claim identical(@cpu, Cpu { ..old @cpu, interrupts: @cpu.interrupts })
+
+  @cpu.interrupts.raise(line)
+}
 
 // The next instruction's address and set.
 pub fn Machine.pc(self) -> Target { @cpu.pc }
@@ -145,6 +172,12 @@ pub fn Machine.flags(self) -> Flags { @cpu.flags }
 pub fn Machine.register(self, register: Register) -> u32 { @cpu.registers.get(register) }
 
 pub fn Machine.set_register(edit self, register: Register, value: u32) {
+  claim every each: Register {
+    @register(each) == if each == register { value } else { (old self).register(each) }
+  }
+
+  claim identical(@cpu, Cpu { ..old @cpu, registers: @cpu.registers })
+
   @cpu.registers.set(register, value)
 }
 

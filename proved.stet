@@ -283,7 +283,7 @@ pub fn an_exit_resumes_what_was_interrupted(
   state.enter_interrupt(line) catch _ { return true }
   if handler.interrupts.frames != state.interrupts.frames { return true }
   _ = handler.execute(exit)
-  handler.pc == pc and handler.flags == flags
+  handler.pc == pc and handler.flags == flags and handler.interrupts.is_enabled
 }
 
 pub fn a_crossing_disturbs_nothing(edit state: Cpu, op: Op) {
