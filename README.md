@@ -57,21 +57,21 @@ demo/main.stet drives a Machine: a byte-code sort calls a word-code comparison w
 - `assemble` never makes an image that's larger than `max_image_size`.
 
 **Of single instructions and interrupts,** for every state (most of these are in proved.stet):
-- After a comparison, or a subtraction without borrow that sets the flags, the tests for equality and for signed and unsigned order give the true answer in either set. A conditional jump goes the same way if control has crossed in between, or an interrupt has been taken and exited. Only arithmetic, a write of the status word or an exit changes the flags.
+- After a `cmp`, `sub` or `subs`, the tests for equality and for signed and unsigned order give the true answer in either set. A conditional jump goes the same way if control has crossed in between, or an interrupt has been taken and exited. Only arithmetic, a write of the status word or an exit changes the flags.
 - Either set can finish a 64-bit sum or difference that the other began. A set that reads its status word and later writes it back gets the same flags.
 - Each instruction is decoded with the size that ISA.md gives it, and each jump and call with its target. A taken jump, a call, a return and an interrupt arrive at their target, in the set that its top bit selects.
 - A return resumes just after its call, in the caller's set, if the word that the call pushed is on top of the stack.
 - The interrupt that's due is the most urgent pending one, if interrupts are enabled and it's more urgent than every running handler. Its exit restores the set, the address and the flags that were interrupted, and enables interrupts. No other instruction can change what was saved.
 - No instruction that one set's decoder produces changes a register that only the other set can name.
 - A crossing changes no register, apart from the 4 by which a call or a return moves sp. It's counted once, under its direction and cause, and nothing else is. It costs its direction's price, and a flag translation's too if the carry reads differently on the other side, except at an interrupt's exit.
-- An instruction faults exactly when ISA.md says that it does, and then it changes nothing.
+- An instruction faults just if it's illegal or misaligned, reaches outside memory, or exits when no handler is running. It then changes nothing.
 
 ## What's only tested
-The plain processor uses the package's own decoders and core, so the proofs don't say that each opcode does what ISA.md says. Apart from the rules above, that's only tested: which operation, registers and condition an opcode stands for, what it computes, and which fault is reported for code that can't be decoded. So are the default prices, and the bytes and messages that the assembler produces.
+The rules above are proved of instructions once they're decoded, and the plain processor uses the package's own decoders and core. So it's only tested that each opcode stands for the operation, registers and condition that ISA.md gives it: that `rfe` is an exit, say, or that `bhi` tests for unsigned order. Apart from those rules, so is what each operation computes, and which fault is reported for code that can't be decoded. So are the default prices, and the bytes and messages that the assembler produces.
 
 The main test runs random images, which fault, overwrite their own code and take interrupts, beside an independent model that has two separate processors and copies its registers at each crossing. It runs them both packed into a small memory and spread out so that their addresses collide in the cache.
 
 ## Speed
-On one server core, bench/main.stet measures 400 to 500 million instructions a second in either set, and 200 to 300 million in code that crosses every few instructions. Overwriting code that has been decoded empties the cache, so a short loop that does so on every pass runs at about 25 million.
+On one server core, bench/main.stet measures 400 to 500 million instructions a second in either set, and 200 to 300 million in code that crosses every few instructions. A loop of 320 KB runs at about 200 million. Overwriting code that has been decoded empties the cache, so a short loop that does so on every pass runs at about 25 million.
 
     stet build bench/main.stet -o tmp/bench && tmp/bench
