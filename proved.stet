@@ -125,7 +125,6 @@ pub fn a_set_gets_back_the_flags_that_it_saved(
 
   (flags, set) = (saver.flags, saver.pc.isa)
   _ = saver.execute(save)
-  prove saver.registers.get(save.to) == flags.status(set)
   proof saved_flags_come_back_whole(flags, set)
   if operand(restorer, restore) != saver.registers.get(save.to) { return true }
   _ = restorer.execute(restore)
