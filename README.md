@@ -57,7 +57,7 @@ demo/main.stet drives a Machine: a byte-code sort calls a word-code comparison w
 - `assemble` never makes an image that's larger than `max_image_size`.
 
 **Of single instructions and interrupts,** for every state (most of these are in proved.stet):
-- After a `cmp`, `sub` or `subs`, the tests for equality and for signed and unsigned order give the true answer in either set. A conditional jump goes the same way if control has crossed in between, or an interrupt has been taken and exited. Only arithmetic, a write of the status word or an exit changes the flags.
+- After a comparison, or a subtraction that sets the flags (other than `sbb` and `sbcs`), the tests for equality and for signed and unsigned order give the true answer in either set. A conditional jump goes the same way if control has crossed in between, or an interrupt has been taken and exited. Only arithmetic, a write of the status word or an exit changes the flags.
 - Either set can finish a 64-bit sum or difference that the other began. A set that reads its status word and later writes it back gets the same flags.
 - Each instruction is decoded with the size that ISA.md gives it, and each jump and call with its target. A taken jump, a call, a return and an interrupt arrive at their target, in the set that its top bit selects.
 - A return resumes just after its call, in the caller's set, if the word that the call pushed is on top of the stack.
