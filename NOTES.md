@@ -1,12 +1,7 @@
 # Notes
 
 ## Open questions
-SPEC.md names no real instruction sets, so both are invented here. These choices are the ones that its owner might make differently.
-- **Where does a return address go?** Both sets push it on the shared stack. With a link register in the word set, a call from byte code would have to overwrite a register that it can't name, and a tail call from one set to the other would lose its way back.
-- **Is the carry inverted after an addition too?** No. The two sets only disagree about subtraction, so an addition's carry crosses as it is.
-- **Is `test` or `tst` a comparison?** No. Like an addition, it leaves a carry that crosses as it is, so the unsigned tests disagree after it: after `test a, a` with a nonzero, `ja` jumps and `bhi` doesn't. Treating it as a subtraction that didn't borrow would make them agree, but word code would then see Carry set after its own `tst`.
-- **Should `assemble` limit an image by default?** It doesn't, so that any image that fits a memory assembles. A host that doesn't pass `max_image_size` can be made to allocate 2 GiB by one line.
-- **What does a crossing cost?** The spec gives no numbers. Crossings are counted exactly, and priced in cycles that the caller can set.
+- **Should a saved module hide its private labels' names?** It keeps them, since a refused link has to name the label that doesn't fit. No other module and no map can reach them, but whoever has the bytes can read them.
 
 ## Rules that must always hold
 1. A comparison keeps its meaning when the other instruction set tests its flags.
@@ -16,9 +11,17 @@ SPEC.md names no real instruction sets, so both are invented here. These choices
 5. Every crossing is counted once, and nothing else is counted as one.
 6. The processor runs the bytes that are in memory now, by the decoder that the branch target selects.
 7. A bad image can't crash the program that runs it. It gets a fault, and the instruction that faults changes nothing.
+8. In any order of modules, every use of a label gets that label's final value, in the right instruction set, or the link is refused. Linking changes nothing else that a module says.
+9. A module that's saved and read back links to the same image and map.
+10. No source, bytes or list of modules can crash or hang the host.
 
 ## Other rules
-- ISA.md is the definition of both sets, of interrupts and faults, and of the assembly syntax.
+- ISA.md is the definition of both sets, of interrupts and faults, of the assembly syntax, and of modules and linking.
+- Both sets push a return address on the shared stack.
+- Only a subtraction's carry is inverted by a crossing. An addition's crosses as it is.
+- `test` and `tst` aren't comparisons. Their carry crosses as it is, so after `test a, a` with a nonzero, `ja` jumps and `bhi` doesn't.
+- There's no default limit on an image's size, other than the largest memory. A host that doesn't pass `max_image_size` to `assemble` or `link` can be made to allocate 2 GiB by one line.
+- Crossings are counted exactly, and the caller sets their prices.
 - A halt takes one of `max_instructions` to reach, but isn't counted in the tally. The machine stays at it, so a later run handles any interrupts and halts again.
 - Taking an interrupt isn't an instruction. If the handler's first instruction faults, the interrupt has still been taken.
 - A fault can't be handled by the program. The host may mend the cause and run on. An interrupt with no handler stays pending until then.
@@ -28,3 +31,10 @@ SPEC.md names no real instruction sets, so both are invented here. These choices
 - A label belongs to whatever is placed next, even on a later line. So one that's meant to mark the end of a table gets the alignment and the top bit of any word code that follows. `end: .space 0` keeps it a plain address.
 - An interrupt can come between the two halves of an `li`. So `li sp, …` needs interrupts disabled, if a handler uses the stack.
 - The assembler refuses a word branch that would only reach its target by wrapping round the 31 bits of an address, though the processor runs one.
+- `assemble` accepts just the sources that would link alone, and gives the same image. So it checks an `.export` and otherwise ignores it, and it refuses an `.import`.
+- A name that's both imported and defined is reported at its first `.import`. A module's mistakes in names are only reported if it has no others, and then the earliest is.
+- An empty module is placed like any other, with a gap before it unless it's first. An empty list of modules has nothing to start at.
+- Two `.entry`s, or two handlers for a line, clash even if they have the same value. Two in one source are a mistake in that source, which a host's entry doesn't override.
+- A link gives one reason for its refusal, and a clash names the first two modules in it.
+- The map counts a `.space`'s bytes as placed by its line. It ignores the top bit of what it's asked about, even if that's the wrong set's.
+- A saved module has no checksum. Damage that leaves a well-formed module, such as a changed opcode, isn't noticed.
