@@ -3,6 +3,7 @@ import ../core/header { entry_address, header_size, line_count }
 import ../core/isa { Isa, Target }
 import ../core/memory { MemorySize, max_memory_size }
 import ./encode
+import ./hole { Code, Value }
 import ./mistake { Mistake }
 import ./operand { is_label, parse_number, parse_operand, parse_value }
 
@@ -87,8 +88,11 @@ fn Pass.directive(edit self, name: Str, operands: [Str]) fails Mistake {
       line = parse_number(number, 0, line_count - 1)
       @set_header(header.vector_address(line), @value(target), ".vector {line}")
     }
-    (".u8", [_, ..]) => @place_data(operands.map(text => u8.wrap(parse_number(text, -128, 255))))
-    (".u32", [_, ..]) => for text in operands { @place_data(@value(text).le_bytes()) }
+    (".u8", [_, ..]) =>
+      @place_data(Code { bytes: operands.map(text => u8.wrap(parse_number(text, -128, 255))) })
+    (".u32", [_, ..]) => for text in operands {
+      @place_data(encode.with_hole([0, 0, 0, 0], 0, :whole, parse_value(text)))
+    }
     (".space", [text]) => {
       size = parse_number(text, 0, max_memory_size)
       @check_room(size)
@@ -109,14 +113,20 @@ fn Pass.instruction(edit self, mnemonic: Str, texts: [Str]) fails Mistake {
   at = Target { isa, address: u32(@image.size) }
   if @first_instruction is none { @first_instruction = at }
   @bind_labels(at.bits())
-  stand_in = encode.value_that_fits(mnemonic, at)
-  operands = texts.map(text => parse_operand(text, isa, name => @label_value(name, stand_in)))
-  @append(encode.encode(mnemonic, operands, at))
+  @place(encode.encode(mnemonic, texts.map(text => parse_operand(text, isa)), isa))
 }
 
-fn Pass.place_data(edit self, bytes: [u8]) fails Mistake {
+fn Pass.place_data(edit self, take code: Code) fails Mistake {
   @bind_labels(u32(@image.size))
-  @append(bytes)
+  @place(code)
+}
+
+fn Pass.place(edit self, take code: Code) fails Mistake {
+  if code.hole is some(hole) and @evaluate(hole.value) is some(number) {
+    @append(code.filled(number, @image.size))
+  } else {
+    @append(code.bytes)
+  }
 }
 
 fn Pass.append(edit self, bytes: [u8]) fails Mistake {
@@ -140,13 +150,15 @@ fn Pass.set_header(edit self, address: Size, target: u32, name: Str) fails Mista
 }
 
 fn Pass.value(self, text: Str) -> u32 fails Mistake {
-  parse_value(text, name => @label_value(name, stand_in: 0))
+  @evaluate(parse_value(text)) else 0  // Only the second pass's header is used.
 }
 
-// The first pass uses `stand_in` for a label that it hasn't met. That has to fit the field, so that
-// it's left to the second pass to say whether the label exists, and whether it fits.
-fn Pass.label_value(self, name: Str, stand_in: u32) -> u32? {
-  if @all_labels is some(all) { all.get(name) } else { @labels.get(name) else stand_in }
+// The first pass returns none for a label that it hasn't met. It's left to the second to say
+// whether that label exists, and whether it fits.
+fn Pass.evaluate(self, value: Value) -> u32? fails Mistake {
+  all = @all_labels else return value.evaluate(name => @labels.get(name))
+  if value is :label(name, _) and not all.has(name) { fail :unknown_label(name) }
+  value.evaluate(name => all.get(name))
 }
 
 fn Pass.finish(edit self) fails Mistake {

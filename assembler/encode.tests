@@ -1,10 +1,14 @@
-import ../core/isa { Isa }
 import ./operand { parse_operand }
 
 fn encoded(isa: Isa, line: Str) -> List<u8> {
   words = line.words().list()
-  operands = words[1..].map(word => parse_operand(word.trim_suffix(","), isa, _ => none))
-  encode(words[0], operands, Target { isa, address: 0x40_0000 })
+  operands = words[1..].map(word => parse_operand(word.trim_suffix(","), isa))
+  code = encode(words[0], operands, isa)
+  if code.hole?.value is some(:number(number)) {
+    code.filled(number, 0x40_0000)
+  } else {
+    code.bytes
+  }
 }
 
 fn byte_line(line: Str) -> List<u8> { encoded(:byte, line) }

@@ -2,27 +2,26 @@
 import ../core/isa { Isa }
 import ../core/registers { ByteLane, ByteRegister, Register }
 import ../sets/word_set
+import ./hole { Value }
 import ./mistake { Mistake }
 
 // A register's or a lane's number in its own set.
 pub type Field = Int where 0 <= it < 16
 
-// A negative number is held in two's complement.
-pub type Operand = register(Field) | lane(Field) | value(u32) | memory(base: Field, offset: u32)
+pub type Operand = register(Field) | lane(Field) | value(Value) | memory(base: Field, offset: Value)
 
 const name_characters = ascii_set_where(c => c is 'a'..='z' | 'A'..='Z' | '0'..='9' | '_')
 const signs = ascii_set("+-")
 
-pub fn parse_operand(text: Str, isa: Isa, label_value: fn(Str) -> u32?) -> Operand fails Mistake {
+pub fn parse_operand(text: Str, isa: Isa) -> Operand fails Mistake {
   if parse_register(text, isa) is some(register) { return register }
-  opened = text.strip_prefix("[") else return :value(parse_value(text, label_value))
+  opened = text.strip_prefix("[") else return :value(parse_value(text))
   inside = opened.strip_suffix("]") else fail :bad_operand(text)
   sign_at = inside.find_in(signs) else inside.size
   name = inside[..sign_at].trim()
   some(:register(base)) = parse_register(name, isa) else fail :bad_operand(text)
-  if sign_at == inside.size { return :memory(base, 0) }
-  offset = parse_value(inside[sign_at + 1..].trim(), label_value)
-  :memory(base, if inside[sign_at] == '-' { 0 -% offset } else { offset })
+  if sign_at == inside.size { return :memory(base, :number(0)) }
+  :memory(base, parse_value(inside[sign_at + 1..].trim(), is_negated: inside[sign_at] == '-'))
 }
 
 // Returns none if neither set has a register or a lane of this name.
@@ -33,10 +32,11 @@ fn parse_register(name: Str, isa: Isa) -> Operand? fails Mistake {
 }
 
 // Reads a label, or a number that fits in 32 bits with or without a sign.
-pub fn parse_value(text: Str, label_value: fn(Str) -> u32?) -> u32 fails Mistake {
+pub fn parse_value(text: Str, is_negated: Bool = false) -> Value fails Mistake {
   if is_register(text) { fail :register_as_value(text) }
-  if is_label(text) { return label_value(text) else fail :unknown_label(text) }
-  u32.wrap(parse_number(text, -0x8000_0000, 0xffff_ffff))
+  if is_label(text) { return :label(text, is_negated) }
+  number = parse_number(text, -0x8000_0000, 0xffff_ffff)
+  :number(u32.wrap(if is_negated { -number } else { number }))
 }
 
 pub fn parse_number(text: Str, low: Int, high: Int) -> Int fails Mistake {

@@ -1,0 +1,73 @@
+// Code whose one value is still to be filled in, and the fields that a value can go in.
+import ../core/header { line_count }
+import ../core/isa { Target }
+import ../core/memory { MemorySize }
+import ../sets/word_set { branch_word_bit }
+import ./mistake { Mistake }
+
+// A value as the source wrote it. A negative number is held in two's complement.
+pub type Value = number(u32) | label(name: Text, is_negated: Bool)
+
+// Returns none if `label_value` doesn't know its label.
+pub fn Value.evaluate(self, label_value: fn(Str) -> u32?) -> u32? {
+  match self {
+    :number(number) => number
+    :label(name, false) => label_value(name)
+    :label(name, true) => 0 -% (try label_value(name))
+  }
+}
+
+// A kind of field, and how many bytes it spans. In both sets, a value only takes whole bytes.
+pub table Slot  | size: Size {
+  line          | 1
+  signed_half   | 2
+  unsigned_half | 2
+  word_branch   | 3
+  whole         | 4
+  two_halves    | 6  // The low halves of an `li`'s two words.
+}
+
+pub data Hole { offset: u8, slot: Slot, value: Value }
+
+// An instruction, or some data.
+pub data Code { bytes: List<u8>, hole: Hole? = none }
+  where hole is not some(gap) or gap.offset + gap.slot.size <= bytes.size
+
+// Returns the bytes of this code, if it's placed at `address` and its hole is given `value`.
+pub fn Code.filled(take self, value: u32, address: MemorySize) -> List<u8> fails Mistake {
+  Code { bytes: unfilled, hole } = take self
+  var bytes = unfilled
+  Hole { offset, slot, .. } = hole else return bytes
+  at = Int(offset)
+  match slot {
+    :line => {
+      if value >= line_count { fail :out_of_range(0, line_count - 1) }
+      bytes[at] = u8(value)
+    }
+    :signed_half => {
+      half = i16.of(i32.wrap(value)) else fail :out_of_range(-0x8000, 0x7fff)
+      bytes.store_le16(at, u16.wrap(half))
+    }
+    :unsigned_half => bytes.store_le16(at, u16.of(value) else fail :out_of_range(0, 0xffff))
+    :word_branch => {
+      field = branch_field(Target.from_bits(value), address)
+      bytes.store_le16(at, u16.wrap(field))
+      bytes[at + 2] = u8(field >> 16)
+    }
+    :whole => bytes.store_le32(at, value)
+    :two_halves => {
+      bytes.store_le16(at, u16.wrap(value))
+      bytes.store_le16(at + 4, u16(value >> 16))
+    }
+  }
+
+  bytes
+}
+
+fn branch_field(target: Target, address: MemorySize) -> u32 fails Mistake {
+  distance = Int(target.address) - address
+  reach = Int(branch_word_bit / 2)
+  if distance < -reach or distance >= reach { fail :branch_too_far }
+  low = u32.wrap(distance) & (branch_word_bit - 1)
+  if target.isa is :word { low | branch_word_bit } else { low }
+}
