@@ -8,6 +8,7 @@ must terminate
 
 import ./assembler/assembler
 import ./assembler/mistake
+import ./assembler/module
 import ./core/cpu { Cpu }
 import ./core/fault
 import ./core/flags
@@ -37,6 +38,7 @@ pub type Fault = fault.Fault
 pub type Problem = fault.Problem
 pub type BadSource = assembler.BadSource
 pub type Mistake = mistake.Mistake
+pub type Module = module.Module
 
 // An image starts with its entry target and its interrupt handlers, which take this many bytes.
 pub const header_size = header.header_size
@@ -130,4 +132,14 @@ pub fn assemble(source: Str, max_image_size: MemorySize = memory.max_memory_size
   claim if succeeds { header_size <= result.size <= max_image_size }
 
   assembler.assemble(source, max_image_size)
+}
+
+// Makes a module, to save or to link with others. `max_image_size` limits the image that it would
+// make if it were linked alone.
+pub fn assemble_module(source: Str, max_image_size: MemorySize = memory.max_memory_size) -> Module
+    fails BadSource {
+  claim never panics
+  claim terminates
+
+  assembler.assemble_module(source, max_image_size)
 }

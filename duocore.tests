@@ -70,6 +70,11 @@ test "an image may fill max_image_size, and the line that would pass it is refus
   expect assemble(source, image.size - 1) fails BadSource { line, mistake }
     and line == source.lines().size
     and mistake == :image_too_large(image.size - 1)
+
+  // A module is measured as if it were linked alone.
+  expect assemble_module(source, image.size) succeeds
+  expect assemble_module(source, image.size - 1) fails BadSource(bad)
+    and bad == BadSource { line: source.lines().size, mistake: :image_too_large(image.size - 1) }
 }
 
 test "a limit needs room for the header, and stops the largest `.space`" {

@@ -1,10 +1,12 @@
-// Assembles a source that mixes both instruction sets into one image. ISA.md gives the syntax.
-import ../core/header { entry_address, header_size, line_count }
+// Assembles a source that mixes both instruction sets into an image or a module. ISA.md gives the
+// syntax.
+import ../core/header { Line, entry_address, header_size, line_count }
 import ../core/isa { Isa, Target }
 import ../core/memory { MemorySize, max_memory_size }
 import ./encode
-import ./hole { Code, Value }
+import ./hole { Code, Hole, Value }
 import ./mistake { Mistake }
+import ./module { Contents, Module, Piece }
 import ./operand { is_label, parse_number, parse_operand, parse_value }
 
 pub data BadSource { line: Int, mistake: Mistake }
@@ -16,46 +18,72 @@ pub BadSource is Shown {
 // No size depends on a label, so one pass finds the labels and a second one uses them.
 pub fn assemble(source: Str, max_image_size: MemorySize = max_memory_size) -> List<u8>
     fails BadSource {
+  labels = find_labels(source, max_image_size)
+  run_pass(source, max_image_size, :image(labels)).image
+}
+
+fn find_labels(source: Str, max_image_size: MemorySize) -> Map<Text, Target> fails BadSource {
+  pass = run_pass(source, max_image_size, :labels)
+  _ = pass.check_names()
+  pass.labels
+}
+
+// A module's labels are left for the linker, so one pass is enough.
+pub fn assemble_module(source: Str, max_image_size: MemorySize = max_memory_size) -> Module
+    fails BadSource {
+  pass = run_pass(source, max_image_size, :module)
+  exports = pass.check_names()
+  Pass { end, pieces, labels, imports, entry, handlers, first_instruction, .. } = take pass
+  Module { end, pieces, labels, exports, imports, entry, handlers, first_instruction }
+}
+
+// What a pass is for.
+type Goal = labels | image(all_labels: Map<Text, Target>) | module
+
+// A name that can't be checked until the whole source has been read.
+data Mention { line: Int, name: Text, role: Role }
+type Role = exported | imported | used
+
+type Pass {
+  max_image_size: MemorySize,
+  goal: Goal,
+  line: Int = 1,
+  end: MemorySize = header_size,                      // Where the next byte goes.
+  image: List<u8> = List.filled(header_size, u8(0)),  // This only grows if it's the goal.
+  pieces: List<Piece> = [],                           // These are only kept for a module.
+  labels: Map<Text, Target> = Map(),
+  waiting_labels: Set<Text> = Set(),  // These get their value from whatever is placed next.
+  imports: Set<Text> = Set(),
+  mentions: List<Mention> = [],
+  entry: Value? = none,
+  handlers: Map<Line, Value> = Map(),
+  isa: Isa? = none,
+  first_instruction: Target? = none,
+} where header_size <= image.size <= end <= max_image_size
+  claim every piece in @pieces { header_size <= piece.address and piece.end() <= @end }
+  claim every index in 1..@pieces.size { @pieces[index - 1].end() <= @pieces[index].address }
+  claim every _, label in @labels { header_size <= label.address <= @end }
+  claim if @first_instruction is some(first) { header_size <= first.address <= @end }
+
+fn run_pass(source: Str, max_image_size: MemorySize, take goal: Goal) -> Pass fails BadSource {
+  claim if succeeds { result.max_image_size == max_image_size }
+
   if max_image_size < header_size {
     fail BadSource { line: 1, mistake: :image_too_large(max_image_size) }
   }
 
-  labels = find_labels(source, max_image_size)
-  run_pass(source, max_image_size, labels).image
-}
-
-// This pass's image is freed on return, so that two are never held at once.
-fn find_labels(source: Str, max_image_size: MemorySize) -> Map<Text, u32> fails BadSource {
-  require max_image_size >= header_size
-
-  run_pass(source, max_image_size, none).labels
-}
-
-type Pass {
-  max_image_size: MemorySize,
-  all_labels: Map<Text, u32>?,  // This is none in the first pass.
-  labels: Map<Text, u32> = Map(),
-  waiting_labels: Set<Text> = Set(),  // These get their value from whatever is placed next.
-  image: List<u8> = List.filled(header_size, u8(0)),
-  header: Map<Size, u32> = Map(),  // The targets that directives have set, by their addresses.
-  isa: Isa? = none,
-  first_instruction: Target? = none,
-} where header_size <= image.size <= max_image_size
-  claim every address, _ in @header { address + 4 <= header_size }
-
-fn run_pass(source: Str, max_image_size: MemorySize, take all_labels: Map<Text, u32>?) -> Pass
-    fails BadSource {
-  require max_image_size >= header_size
-
-  claim if succeeds { result.max_image_size == max_image_size }
-
-  var pass = Pass { max_image_size, all_labels }
+  var pass = Pass { max_image_size, goal }
   lines = source.lines()
   for index, line in lines {
-    pass.read_line(line) catch mistake { fail BadSource { line: index + 1, mistake } }
+    pass.line = index + 1
+    pass.read_line(line) catch mistake { fail BadSource { line: pass.line, mistake } }
   }
 
-  pass.finish() catch mistake { fail BadSource { line: lines.size + 1, mistake } }
+  if pass.goal is not :module {
+    pass.set_default_entry() catch mistake { fail BadSource { line: lines.size + 1, mistake } }
+  }
+
+  pass.bind_labels()
   pass
 }
 
@@ -83,10 +111,25 @@ fn Pass.add_label(edit self, name: Str) fails Mistake {
 fn Pass.directive(edit self, name: Str, operands: [Str]) fails Mistake {
   match (name, operands) {
     (".isa", [text]) => @isa = some(Isa.from_name(text) else fail :bad_operand(text))
-    (".entry", [target]) => @set_header(entry_address, @value(target), name)
+    (".entry", [target]) => {
+      value = parse_value(target)
+      if @entry is not none { fail :defined_twice(name) }
+      @set_header(entry_address, value)
+      @entry = value
+    }
     (".vector", [number, target]) => {
       line = parse_number(number, 0, line_count - 1)
-      @set_header(header.vector_address(line), @value(target), ".vector {line}")
+      value = parse_value(target)
+      if @handlers.has(line) { fail :defined_twice(".vector {line}") }
+      @set_header(header.vector_address(line), value)
+      @handlers[line] = value
+    }
+    (".export" | ".import", [label]) if not is_label(label) => fail :bad_label(label)
+    (".export", [label]) => @mention(label, :exported)
+    (".import", [label]) => {
+      if @goal is not :module { fail :import_outside_module(label) }
+      @imports.add(label)
+      @mention(label, :imported)
     }
     (".u8", [_, ..]) =>
       @place_data(Code { bytes: operands.map(text => u8.wrap(parse_number(text, -128, 255))) })
@@ -94,78 +137,119 @@ fn Pass.directive(edit self, name: Str, operands: [Str]) fails Mistake {
       @place_data(encode.with_hole([0, 0, 0, 0], 0, :whole, parse_value(text)))
     }
     (".space", [text]) => {
-      size = parse_number(text, 0, max_memory_size)
-      @check_room(size)
-      @bind_labels(u32(@image.size))
-      @image.grow_by(size, 0)
+      @bind_labels()
+      @append(:space(parse_number(text, 0, max_memory_size)))
     }
-    (".isa" | ".entry" | ".vector" | ".u8" | ".u32" | ".space", _) => fail :wrong_operands(name)
+    (".isa" | ".entry" | ".vector" | ".export" | ".import" | ".u8" | ".u32" | ".space", _) =>
+      fail :wrong_operands(name)
     else => fail :unknown_directive(name)
   }
 }
 
 fn Pass.instruction(edit self, mnemonic: Str, texts: [Str]) fails Mistake {
   isa = @isa else fail :no_isa
-  if isa is :word {
-    @append(List.filled(@image.size.round_up(4) - @image.size, u8(0)))
-  }
-
-  at = Target { isa, address: u32(@image.size) }
-  if @first_instruction is none { @first_instruction = at }
-  @bind_labels(at.bits())
+  if isa is :word { @advance(@end.round_up(4) - @end) }
+  if @first_instruction is none { @first_instruction = Target { isa, address: u32(@end) } }
+  @bind_labels(isa)
   @place(encode.encode(mnemonic, texts.map(text => parse_operand(text, isa)), isa))
 }
 
 fn Pass.place_data(edit self, take code: Code) fails Mistake {
-  @bind_labels(u32(@image.size))
+  @bind_labels()
   @place(code)
 }
 
 fn Pass.place(edit self, take code: Code) fails Mistake {
-  if code.hole is some(hole) and @evaluate(hole.value) is some(number) {
-    @append(code.filled(number, @image.size))
+  if code.hole is some(hole) and @number_for(hole) is some(number) {
+    @append(:code(Code { bytes: code.filled(number, @end) }))
   } else {
-    @append(code.bytes)
+    @append(:code(code))
   }
 }
 
-fn Pass.append(edit self, bytes: [u8]) fails Mistake {
-  @check_room(bytes.size)
-  @image.extend(bytes)
+fn Pass.append(edit self, take contents: Contents) fails Mistake {
+  address = @end
+  @advance(contents.size())
+  match @goal {
+    :labels => {}
+    :image(_) => {
+      @image.grow_to(@end, 0)
+      if contents is :code(code) { @image[address..].copy_from(code.bytes) }
+    }
+    :module => @pieces.push(Piece { line: @line, address, contents })
+  }
 }
 
-fn Pass.check_room(self, size: Size) fails Mistake {
-  if @image.size + size > @max_image_size { fail :image_too_large(@max_image_size) }
+fn Pass.advance(edit self, size: Size) fails Mistake {
+  if @end + size > @max_image_size { fail :image_too_large(@max_image_size) }
+  @end += size
 }
 
-fn Pass.bind_labels(edit self, value: u32) {
-  for name in replace(edit @waiting_labels, Set()) { @labels[name] = value }
+// A label on data is a plain address, which has the bits of a target in byte code.
+fn Pass.bind_labels(edit self, isa: Isa = :byte) {
+  for name in replace(edit @waiting_labels, Set()) {
+    @labels[name] = Target { isa, address: u32(@end) }
+  }
 }
 
-fn Pass.set_header(edit self, address: Size, target: u32, name: Str) fails Mistake {
+fn Pass.set_header(edit self, address: Size, value: Value) fails Mistake {
   require address + 4 <= header_size
 
-  if @header.has(address) { fail :defined_twice(name) }
-  @header[address] = target
+  if @evaluate(value) is some(target) { @image.store_le32(address, target) }
 }
 
-fn Pass.value(self, text: Str) -> u32 fails Mistake {
-  @evaluate(parse_value(text)) else 0  // Only the second pass's header is used.
+// Returns none if the hole can't be filled yet. A word branch holds a distance, so in a module even
+// one to a number has to wait.
+fn Pass.number_for(edit self, hole: Hole) -> u32? fails Mistake {
+  number = @evaluate(hole.value)
+  if @goal is :module and hole.slot is :word_branch { none } else { number }
 }
 
-// The first pass returns none for a label that it hasn't met. It's left to the second to say
-// whether that label exists, and whether it fits.
-fn Pass.evaluate(self, value: Value) -> u32? fails Mistake {
-  all = @all_labels else return value.evaluate(name => @labels.get(name))
-  if value is :label(name, _) and not all.has(name) { fail :unknown_label(name) }
-  value.evaluate(name => all.get(name))
-}
-
-fn Pass.finish(edit self) fails Mistake {
-  @bind_labels(u32(@image.size))
-  if not @header.has(entry_address) {
-    @header[entry_address] = (@first_instruction else fail :no_entry).bits()
+// Returns none for a label whose value isn't known yet.
+fn Pass.evaluate(edit self, value: Value) -> u32? fails Mistake {
+  if value is :label(name, _) {
+    match @goal {
+      :labels => {}
+      :image(all_labels) => if not all_labels.has(name) { fail :unknown_label(name) }
+      :module => @mention(name, :used)
+    }
   }
 
-  for address, target in @header { @image.store_le32(address, target) }
+  value.evaluate(name => match @goal {
+    :labels => @labels.get(name)?.bits()
+    :image(all_labels) => all_labels.get(name)?.bits()
+    :module => none
+  })
+}
+
+fn Pass.mention(edit self, name: Str, role: Role) {
+  @mentions.push(Mention { line: @line, name, role })
+}
+
+// Returns the names that are exported.
+fn Pass.check_names(self) -> Set<Text> fails BadSource {
+  claim if succeeds {
+    every name in result { @labels.has(name) }
+  }
+
+  var exports = Set<Text>()
+  for Mention { line, name, role } in @mentions {
+    is_defined = @labels.has(name)
+    match role {
+      :exported if is_defined => exports.add(name)
+      :exported => fail BadSource { line, mistake: :export_not_defined(name) }
+      :imported => if is_defined { fail BadSource { line, mistake: :import_is_defined(name) } }
+      :used => if not is_defined and not @imports.has(name) {
+        fail BadSource { line, mistake: :unknown_label(name) }
+      }
+    }
+  }
+
+  exports
+}
+
+fn Pass.set_default_entry(edit self) fails Mistake {
+  if @entry is none {
+    @image.store_le32(entry_address, (@first_instruction else fail :no_entry).bits())
+  }
 }

@@ -117,3 +117,41 @@ test "a label is judged by its own value alone, wherever it's used" {
     if complaint(by_number) == "accepted" { expect assemble(by_label) == assemble(by_number) }
   }
 }
+
+test "an image's source may export, but has nothing to import from" {
+  expect assemble(".export top\n.isa word\ntop: b top") == assemble(".isa word\ntop: b top")
+  expect complaint(".entry 0\n.export top") == "line 2: there's no label `top` to export"
+  expect complaint(".entry 0\n.import top")
+    == "line 2: only a module can import `top`, so use assemble_module and link"
+}
+
+fn module_complaint(source: Str) -> Text {
+  _ = assemble_module(source) catch bad { return "{bad}" }
+  "accepted"
+}
+
+test module_complaint {
+  ""                                   => "accepted"
+  "top: .export top\n.export top"      => "accepted"
+  ".u32 far\n.import far\n.import far" => "accepted"
+  "\n.export top\n.export top"         => "line 2: there's no label `top` to export"
+  ".import top\n.export top"           => "line 2: there's no label `top` to export"
+  "top:\n.import top"                  => "line 2: `top` is imported, but it's defined here"
+  "\n.import top\ntop: .u8 0"          => "line 2: `top` is imported, but it's defined here"
+  ".u32 one\n.export two"              => "line 1: there's no label `one`"
+  ".export r4"                         => "line 1: `r4` can't be a label's name"
+  ".import 12"                         => "line 1: `12` can't be a label's name"
+  ".export"                            => "line 1: `.export` doesn't take these operands"
+  ".import one, two"                   => "line 1: `.import` doesn't take these operands"
+  ".entry 1\n.entry 1"                 => "line 2: `.entry` is defined twice"
+  ".vector 3, 1\n.vector 3, 1"         => "line 2: `.vector 3` is defined twice"
+  ".isa word\nmov r0, 0x8000"          => "line 2: the number has to be from -32768 to 32767"
+  ".isa word\nb 0x800000"              => "accepted"
+}
+
+test "a module's labels have to be defined or imported, but needn't fit yet" {
+  (isa, place) = each(value_places)
+  source = "own: .space 0x800000\n.isa {isa}\n{place}\n.import theirs"
+  expect module_complaint(source.replace("?", each("own", "theirs"))) == "accepted"
+  expect module_complaint(source.replace("?", "missing")) == "line 3: there's no label `missing`"
+}

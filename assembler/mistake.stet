@@ -12,6 +12,9 @@ pub type Mistake =
   | bad_label(Text)
   | unknown_label(Text)
   | defined_twice(Text)
+  | export_not_defined(Text)
+  | import_is_defined(Text)
+  | import_outside_module(Text)
   | out_of_range(low: Int, high: Int)
   | branch_too_far
   | image_too_large(max_image_size: Size)
@@ -30,6 +33,10 @@ pub Mistake is Shown {
       :bad_label(name) => "`{name}` can't be a label's name"
       :unknown_label(name) => "there's no label `{name}`"
       :defined_twice(name) => "`{name}` is defined twice"
+      :export_not_defined(name) => "there's no label `{name}` to export"
+      :import_is_defined(name) => "`{name}` is imported, but it's defined here"
+      :import_outside_module(name) =>
+        "only a module can import `{name}`, so use assemble_module and link"
       :out_of_range(low, high) => "the number has to be from {low} to {high}"
       :branch_too_far => "the target is out of a branch's reach, so put it in a register with `li`"
       :image_too_large(max_image_size) =>
