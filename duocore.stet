@@ -7,6 +7,8 @@ must only panic explicitly
 must terminate
 
 import ./assembler/assembler
+import ./assembler/bad_link
+import ./assembler/linker
 import ./assembler/mistake
 import ./assembler/module
 import ./core/cpu { Cpu }
@@ -39,6 +41,8 @@ pub type Problem = fault.Problem
 pub type BadSource = assembler.BadSource
 pub type Mistake = mistake.Mistake
 pub type Module = module.Module
+pub type Linked = linker.Linked
+pub type BadLink = bad_link.BadLink
 
 // An image starts with its entry target and its interrupt handlers, which take this many bytes.
 pub const header_size = header.header_size
@@ -142,4 +146,19 @@ pub fn assemble_module(source: Str, max_image_size: MemorySize = memory.max_memo
   claim terminates
 
   assembler.assemble_module(source, max_image_size)
+}
+
+// Links modules in the order given, each under its name. `entry` names an export to start at, and
+// overrides every `.entry`. A tiny module can ask for 2 GiB, so pass a `max_image_size` if you
+// don't trust them all.
+pub fn link(
+  modules: [(Text, Module)],
+  entry: Str? = none,
+  max_image_size: MemorySize = memory.max_memory_size,
+) -> Linked fails BadLink {
+  claim never panics
+  claim terminates
+  claim if succeeds { header_size <= result.image.size <= max_image_size }
+
+  linker.link(modules, entry, max_image_size)
 }

@@ -17,6 +17,14 @@ pub fn Value.evaluate(self, label_value: fn(Str) -> u32?) -> u32? {
   }
 }
 
+// What a message calls it.
+pub fn Value.subject(self) -> Text {
+  match self {
+    :number(number) => "0x{number.hex(1)}"
+    :label(name, _) => name
+  }
+}
+
 // A kind of field, and how many bytes it spans. In both sets, a value only takes whole bytes.
 pub table Slot  | size: Size {
   line          | 1

@@ -1,0 +1,123 @@
+import duocore { BadLink, Fault, Linked, Machine, MemorySize, Options, Report, Target }
+
+// A module's name and its source, in which ` / ` separates lines.
+type Source = (Text, Text)
+
+const app: Source =
+  ("app", ".import pick / .export main / .isa byte / main: cmp a, b / call pick / done: hlt")
+
+const lib: Source = ("lib", ".export pick / .isa word / pick: bhs done / mov r0, r1 / done: ret")
+const numbers: Source = ("table", ".export first / .export end / first: .u32 1, 2, 3 / end:")
+
+const reader: Source = (
+  "reader",
+  ".import first / .import end / .isa word / mov r1, first / li r2, end / ldr r0, [r1+4] / halt",
+)
+
+const clock: Source = ("clock", ".vector 2, tick / .isa word / tick: adds r3, r3, 1 / rfe")
+
+fn link(sources: [Source], entry: Str? = none, limit: MemorySize = 0x7fff_ffff) -> Linked {
+  modules =
+    sources.map(((name, text)) => (name, duocore.assemble_module(text.replace(" / ", "\n"))))
+  duocore.link(modules, entry, limit)
+}
+
+fn run(linked: Linked, first: u32 = 0, second: u32 = 0) -> Report {
+  duocore.run(linked.image, 99, Options { arguments: [first, second, 0, 0] })
+}
+
+fn entry_of(linked: Linked) -> u32 { linked.image.load_le32(0) }
+
+test "byte code calls another module's word code, and each has its own `done`" {
+  linked = link([app, lib])
+  expect linked.image.size == 60
+  expect run(linked, 3, 8) is Report { results: [8, 8, 0, 0], crossing_cycles: 7, .. }
+  expect link([app, lib], limit: 60) == linked
+  expect link([app, lib], limit: 59) fails :too_large(59)
+}
+
+test "the host may name the entry" {
+  linked = link([lib, app], "main")
+  expect entry_of(linked) == 52
+  expect run(linked, 3, 8) is Report { results: [8, 8, 0, 0], crossing_cycles: 7, .. }
+  expect entry_of(link([lib, app])) == 0x8000_0024
+}
+
+test "whether a label fits depends on where its module lands" {
+  expect entry_of(link([numbers, reader])) == 0x8000_0034
+  expect run(link([numbers, reader])).results == [2, 36, 48, 0]
+  expect run(link([("pad", ".space 32724"), numbers, reader])).results == [2, 32764, 32776, 0]
+  expect link([("pad", ".space 32725"), numbers, reader]) fails :does_not_fit("first", "reader", 4)
+}
+
+test "a branch to a number goes there, wherever its module lands" {
+  linked = link([("stop", ".isa byte / hlt"), ("go", ".entry go / .isa word / go: b 36")])
+  expect entry_of(linked) == 0x8000_002c
+  var machine = Machine.new(linked.image)
+  expect machine.run(99) == :halted
+  expect machine.pc() == Target { isa: :byte, address: 36 }
+  expect machine.tally().crossing_cycles() == 3
+
+  far: Source = ("far", ".isa word / b 0x410000")
+  expect link([far]) fails :out_of_reach("0x410000", "far", 2)
+  expect link([("pad", ".space 0x10000"), far]) succeeds
+}
+
+test "code that runs off its module faults" {
+  linked = link([("stray", ".isa byte / nop"), lib])
+  expect run(linked) fails Fault(fault)
+    and fault == Fault { at: Target { isa: :byte, address: 37 }, problem: :illegal_instruction }
+}
+
+test "one module may handle another's interrupt" {
+  user: Source = ("user", ".isa byte / cmp a, b / int 2 / jb low / hlt / low: mov c, 1 / hlt")
+  expect run(link([user, clock]), 3, 8) is Report { results: [3, 8, 1, 1], crossing_cycles: 6, .. }
+  expect link([user, clock, ("timer", clock.1)]) fails :two_handlers(2, "clock", "timer")
+}
+
+test "an import needs exactly one export, within reach" {
+  expect link([app]) fails :import_not_exported("pick", "app")
+  expect link([app, lib, ("other", lib.1)]) fails :exported_twice("pick", "lib", "other")
+  caller: Source = ("caller", ".import pick / .isa word / bl pick / halt")
+  expect link([caller, ("pad", ".space 5000000"), lib]) fails :out_of_reach("pick", "caller", 3)
+}
+
+test "a private label is its module's own, whatever the others export" {
+  rival: Source = ("rival", ".isa byte / call pick / hlt / pick: mov a, 5 / ret")
+  expect run(link([rival, lib])).results[0] == 5
+  expect link([("nosy", ".import done"), lib]) fails :import_not_exported("done", "nosy")
+}
+
+test "the host's entry overrides every `.entry`" {
+  expect entry_of(link([lib, ("one", ".entry 1"), ("two", ".entry 2")], "pick")) == 0x8000_0024
+  expect entry_of(link([numbers], "end")) == 48
+}
+
+test "the limit covers the header, and the largest memory is one too" {
+  expect link([("only", ".entry 0")], limit: 36).image.size == 36
+  expect link([("only", ".entry 0")], limit: 35) fails :too_large(35)
+  expect link([("pad", ".space 2147483600"), lib]) fails :too_large(0x7fff_ffff)
+}
+
+fn complaint(sources: [Source], entry: Str? = none) -> Text {
+  _ = link(sources, entry, limit: 100) catch BadLink(bad) { return "{bad}" }
+  "linked"
+}
+
+test "each refusal has its own message" {
+  expect complaint([lib, ("lib", "")]) == "two modules are named `lib`"
+  expect complaint([lib, ("other", lib.1)]) == "`lib` and `other` both export `pick`"
+  expect complaint([app]) == "`app` imports `pick`, which nobody exports"
+  expect complaint([lib], "done") == "the entry is `done`, which nobody exports"
+  expect complaint([("one", ".entry 0"), ("two", ".entry 0")])
+    == "`one` and `two` both have an `.entry`"
+  expect complaint([clock, ("timer", ".vector 2, 0")])
+    == "`clock` and `timer` both have a handler for interrupt 2"
+  expect complaint([numbers]) == "no module has an instruction to start at, or an `.entry`"
+  expect complaint([]) == complaint([numbers])
+  expect complaint([("one", ".isa byte / top: int top")])
+    == "line 2 of `one`: `top` doesn't fit its field"
+  expect complaint([("one", ".isa word / b 0x800000")])
+    == "line 2 of `one`: `0x800000` is out of a branch's reach"
+  expect complaint([lib, ("pad", ".space 49")]) == "the image doesn't fit in max_image_size (100)"
+}
