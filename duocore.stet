@@ -8,6 +8,7 @@ must terminate
 
 import ./assembler/assembler
 import ./assembler/bad_link
+import ./assembler/link_map
 import ./assembler/linker
 import ./assembler/mistake
 import ./assembler/module
@@ -42,6 +43,8 @@ pub type BadSource = assembler.BadSource
 pub type Mistake = mistake.Mistake
 pub type Module = module.Module
 pub type Linked = linker.Linked
+pub type LinkMap = link_map.LinkMap
+pub type Origin = link_map.Origin
 pub type BadLink = bad_link.BadLink
 
 // An image starts with its entry target and its interrupt handlers, which take this many bytes.

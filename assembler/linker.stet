@@ -1,16 +1,17 @@
-// Links modules into an image. ISA.md gives the rules.
+// Links modules into an image and its map. ISA.md gives the rules.
 import ../core/header { Line, entry_address, header_size, line_count, vector_address }
 import ../core/isa { Target }
 import ../core/memory { MemorySize, max_memory_size }
 import ./bad_link { BadLink }
 import ./hole { Code, Value }
+import ./link_map { LinkMap, Span }
 import ./mistake { Mistake }
 import ./module { Module }
 
 // Neither set has an opcode 0, so code that runs off its module faults in these zeros.
 const min_gap = 4
 
-pub data Linked { image: List<u8> }
+pub data Linked { image: List<u8>, map: LinkMap }
 
 // A module that's `shift` bytes later than it would be alone.
 type Placed { name: Str, module: read Module, shift: MemorySize }
@@ -27,7 +28,8 @@ pub fn link(modules: [(Text, Module)], entry: Str?, max_image_size: MemorySize) 
   var image = make_header(layout, entry, exports)
   image.grow_to(size, 0)
   for placed in layout { placed.write(edit image, exports) }
-  Linked { image }
+  module_names: List<Text> = modules.map(((name, _)) => name)
+  Linked { image, map: LinkMap { exports, module_names, spans: find_spans(layout) } }
 }
 
 fn check_module_names(modules: [(Text, Module)]) fails BadLink {
@@ -112,6 +114,18 @@ fn find_handler(layout: [Placed], line: Line, exports: Exports) -> u32 fails Bad
     [(placed, value)] => placed.evaluate(value, exports)
     [(first, _), (second, _), ..] => fail :two_handlers(line, first.name, second.name)
   }
+}
+
+fn find_spans(layout: [Placed]) -> List<Span> {
+  var spans = List<Span>()
+  for module, placed in layout {
+    for piece in placed.module.pieces {
+      start = piece.address + placed.shift
+      spans.push(Span { start, end: piece.end() + placed.shift, module, line: piece.line })
+    }
+  }
+
+  spans
 }
 
 fn Placed.moved(self, target: Target) -> u32 {

@@ -1,4 +1,4 @@
-import duocore { BadLink, Fault, Linked, Machine, MemorySize, Options, Report, Target }
+import duocore { BadLink, Fault, Linked, Machine, MemorySize, Options, Origin, Report, Target }
 
 // A module's name and its source, in which ` / ` separates lines.
 type Source = (Text, Text)
@@ -31,6 +31,8 @@ fn entry_of(linked: Linked) -> u32 { linked.image.load_le32(0) }
 test "byte code calls another module's word code, and each has its own `done`" {
   linked = link([app, lib])
   expect linked.image.size == 60
+  expect linked.map.value_of("main") == 36 and linked.map.value_of("pick") == 0x8000_0030
+  expect linked.map.value_of("done") is none
   expect run(linked, 3, 8) is Report { results: [8, 8, 0, 0], crossing_cycles: 7, .. }
   expect link([app, lib], limit: 60) == linked
   expect link([app, lib], limit: 59) fails :too_large(59)
@@ -38,6 +40,7 @@ test "byte code calls another module's word code, and each has its own `done`" {
 
 test "the host may name the entry" {
   linked = link([lib, app], "main")
+  expect linked.map.value_of("pick") == 0x8000_0024 and linked.map.value_of("main") == 52
   expect entry_of(linked) == 52
   expect run(linked, 3, 8) is Report { results: [8, 8, 0, 0], crossing_cycles: 7, .. }
   expect entry_of(link([lib, app])) == 0x8000_0024
@@ -63,10 +66,20 @@ test "a branch to a number goes there, wherever its module lands" {
   expect link([("pad", ".space 0x10000"), far]) succeeds
 }
 
-test "code that runs off its module faults" {
+test "code that runs off its module faults, and the map traces each byte" {
   linked = link([("stray", ".isa byte / nop"), lib])
   expect run(linked) fails Fault(fault)
     and fault == Fault { at: Target { isa: :byte, address: 37 }, problem: :illegal_instruction }
+  expect linked.map.origin_of(36) == Origin { module: "stray", line: 2 }
+  expect linked.map.origin_of(each(48, 51, 0x8000_0030)) == Origin { module: "lib", line: 4 }
+  expect linked.map.origin_of(each(35, 37, 43, 56)) is none
+}
+
+test "the map covers data and `.space`, but not alignment" {
+  map = link([("all", ".u8 1 / .space 0 / .space 1 / .isa word / li r0, 1 / .u32 1, 2")]).map
+  lines = List.filled_by(22, offset => map.origin_of(u32(35 + offset))?.line else 0)
+  expect lines == [0, 1, 3, 0, 0, 5, 5, 5, 5, 5, 5, 5, 5, 6, 6, 6, 6, 6, 6, 6, 6, 0]
+  expect map.origin_of(36)?.text() == "line 1 of `all`"
 }
 
 test "one module may handle another's interrupt" {
