@@ -42,6 +42,7 @@ pub type Problem = fault.Problem
 pub type BadSource = assembler.BadSource
 pub type Mistake = mistake.Mistake
 pub type Module = module.Module
+pub type BadModule = module.BadModule
 pub type Linked = linker.Linked
 pub type LinkMap = link_map.LinkMap
 pub type Origin = link_map.Origin

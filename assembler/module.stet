@@ -1,4 +1,5 @@
 // An assembled source that's still to be linked.
+import bytes { Bytes }
 import ../core/header { Line, header_size }
 import ../core/isa { Target }
 import ../core/memory { MemorySize }
@@ -38,3 +39,26 @@ pub type Module {
     and (every _, label in labels { header_size <= label.address <= end })
     and (every name in exports { labels.has(name) })
     and (first_instruction is not some(first) or header_size <= first.address <= end)
+
+// A reader tests every `where`, so the linker can rely on them whoever made the bytes.
+Module is Bytes
+
+pub data BadModule {}
+
+pub BadModule is Shown {
+  fn text(self) -> Text { "the bytes aren't exactly one whole module" }
+}
+
+pub fn Module.to_bytes(self) -> List<u8> {
+  claim never panics
+  claim terminates
+
+  bytes.encode(self)
+}
+
+pub fn Module.from_bytes(saved: [u8]) -> Module fails BadModule {
+  claim never panics
+  claim terminates
+
+  bytes.try_decode<Module>(saved) else fail BadModule {}
+}

@@ -1,4 +1,5 @@
 // The two instruction sets, and the branch targets that choose between them.
+import bytes { Bytes }
 
 pub type Isa = byte | word
 
@@ -24,6 +25,8 @@ pub fn Target.bits(self) -> u32 {
     :word => @address | word_bit
   }
 }
+
+pub Target is Bytes  // A saved module holds targets.
 
 pub Target is Shown {
   fn text(self) -> Text { "{@isa.name} code at 0x{@address.hex(4)}" }

@@ -1,4 +1,6 @@
-import duocore { BadLink, Fault, Linked, Machine, MemorySize, Options, Origin, Report, Target }
+import duocore {
+  BadLink, BadModule, Fault, Linked, Machine, MemorySize, Module, Options, Origin, Report, Target,
+}
 
 // A module's name and its source, in which ` / ` separates lines.
 type Source = (Text, Text)
@@ -16,10 +18,19 @@ const reader: Source = (
 
 const clock: Source = ("clock", ".vector 2, tick / .isa word / tick: adds r3, r3, 1 / rfe")
 
+fn module_of(source: Str) -> Module { duocore.assemble_module(source.replace(" / ", "\n")) }
+
+// Every link here has to end the same way if its modules are saved and read back first.
 fn link(sources: [Source], entry: Str? = none, limit: MemorySize = 0x7fff_ffff) -> Linked {
-  modules =
-    sources.map(((name, text)) => (name, duocore.assemble_module(text.replace(" / ", "\n"))))
-  duocore.link(modules, entry, limit)
+  modules = sources.map(((name, source)) => (name, module_of(source)))
+  read_back = modules.map(((name, module)) => (name, Module.from_bytes(module.to_bytes())))
+  linked = duocore.link(modules, entry, limit) catch bad {
+    expect duocore.link(read_back, entry, limit) fails BadLink(again) and again == bad
+    fail bad
+  }
+
+  expect duocore.link(read_back, entry, limit) == linked
+  linked
 }
 
 fn run(linked: Linked, first: u32 = 0, second: u32 = 0) -> Report {
@@ -133,4 +144,16 @@ test "each refusal has its own message" {
   expect complaint([("one", ".isa word / b 0x800000")])
     == "line 2 of `one`: `0x800000` is out of a branch's reach"
   expect complaint([lib, ("pad", ".space 49")]) == "the image doesn't fit in max_image_size (100)"
+}
+
+test "only exactly one whole module can be read" {
+  saved = module_of(lib.1).to_bytes()
+  for size in 0..saved.size { expect Module.from_bytes(saved[..size]) fails BadModule {} }
+  for extra in 0..256 {
+    expect Module.from_bytes(saved + [u8(extra)]) fails BadModule {}
+  }
+
+  expect Module.from_bytes(saved + saved) fails BadModule {}
+  expect Module.from_bytes(link([app, lib]).image) fails BadModule {}
+  expect "{BadModule {}}" == "the bytes aren't exactly one whole module"
 }
