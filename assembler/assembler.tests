@@ -1,3 +1,5 @@
+import ./linker { link }
+
 test "a label carries the set of the instruction that follows it, and one on data is an address" {
   image = assemble("""
     .u32 first, second, numbers, end
@@ -154,4 +156,13 @@ test "a module's labels have to be defined or imported, but needn't fit yet" {
   source = "own: .space 0x800000\n.isa {isa}\n{place}\n.import theirs"
   expect module_complaint(source.replace("?", each("own", "theirs"))) == "accepted"
   expect module_complaint(source.replace("?", "missing")) == "line 3: there's no label `missing`"
+}
+
+test "a module that's linked alone is accepted just if its source assembles, and gives that image" {
+  (isa, place) = each(value_places)
+  padding = each(0, 0x8000, 0x1_0000)
+  value = each("early", "code", "late", "5", "0x800000")
+  source = "early: .space {padding}\n.isa {isa}\n{place.replace("?", value)}\ncode: nop\nlate:"
+  linked = some(link([("only", assemble_module(source))], none, 1 << 20).image) catch _ { none }
+  expect linked == (some(assemble(source)) catch _ { none })
 }

@@ -1,6 +1,7 @@
 // Runs code at the very end of the largest memory, where an address is closest to the bit that
-// selects the decoder, and assembles and runs a source of 300,000 lines.
-import duocore { Machine, Options, Target }
+// selects the decoder, assembles and runs a source of 300,000 lines, and links the largest image
+// and 100,000 modules.
+import duocore { Machine, Module, Options, Origin, Target }
 
 fn check(holds: Bool, what: Str) {
   if not holds { panic("failed: {what}") }
@@ -37,7 +38,46 @@ fn run_a_long_source() {
   check(report.crossing_cycles == 250_000, "every crossing is priced")
 }
 
+fn shipped(name: Str, source: Str) -> (Text, Module) {
+  (name, Module.from_bytes(duocore.assemble_module(source).to_bytes()))
+}
+
+fn link_the_largest_image() {
+  linked = duocore.link([
+    shipped("padding", ".space {0x7fff_fff0 - 40}"),
+    shipped("last", ".export end\n.isa word\ntop: mov r0, top\nb top\n.u32 end\n.u8 1, 2, 3\nend:"),
+  ])
+
+  check(linked.image.size == 0x7fff_ffff, "the image fills the largest memory")
+  check(linked.map.value_of("end") == 0x7fff_ffff, "its end is a plain address")
+  words = linked.image[0x7fff_fff0..][..12].load_le32s(word => word)
+  check(words == [0x3900_fff0, 0x8eff_fffc, 0x7fff_ffff], "its labels are filled in")
+  check(linked.map.origin_of(0xffff_fffe) == Origin { module: "last", line: 6 }, "it's mapped")
+}
+
+fn link_many_modules() {
+  count = 100_000
+  var modules = List<(Text, Module)>()
+  for n in 0..count {
+    (isa, code) = if n % 2 == 0 { ("byte", "add a, 1\njmp") } else { ("word", "add r0, r0, 2\nb") }
+    source = ".export f{n}\n.import f{n + 1}\n.isa {isa}\nf{n}: {code} f{n + 1}"
+    modules.push(shipped("m{n}", source))
+  }
+
+  modules.push(shipped("last", ".export f{count}\n.isa byte\nf{count}: hlt"))
+  modules.reverse()
+  linked = duocore.link(modules, "f0")
+  report = duocore.run(linked.image, 1_000_000, Options { memory_size: linked.image.size })
+  check(report.results[0] == 150_000, "every module runs")
+  for n in 0..count {
+    target = linked.map.value_of("f{n}") else panic("an export is missing")
+    check(linked.map.origin_of(target) == Origin { module: "m{n}", line: 4 }, "each is mapped")
+  }
+}
+
 fn main() {
   call_from_the_end_of_memory()
   run_a_long_source()
+  link_the_largest_image()
+  link_many_modules()
 }
