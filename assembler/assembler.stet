@@ -6,7 +6,7 @@ import ../core/memory { MemorySize, max_memory_size }
 import ./encode
 import ./hole { Code, Hole, Value }
 import ./mistake { Mistake }
-import ./module { Contents, Module, Piece }
+import ./module { Module, Piece }
 import ./operand { is_label, parse_number, parse_operand, parse_value }
 
 pub data BadSource { line: Int, mistake: Mistake }
@@ -131,14 +131,17 @@ fn Pass.directive(edit self, name: Str, operands: [Str]) fails Mistake {
       @imports.add(label)
       @mention(label, :imported)
     }
-    (".u8", [_, ..]) =>
-      @place_data(Code { bytes: operands.map(text => u8.wrap(parse_number(text, -128, 255))) })
-    (".u32", [_, ..]) => for text in operands {
-      @place_data(encode.with_hole([0, 0, 0, 0], 0, :whole, parse_value(text)))
+    (".u8", [_, ..]) => {
+      @bind_labels()
+      @append(operands.map(text => u8.wrap(parse_number(text, -128, 255))))
+    }
+    (".u32", [_, ..]) => {
+      @bind_labels()
+      for text in operands { @place_u32(parse_value(text)) }
     }
     (".space", [text]) => {
       @bind_labels()
-      @append(:space(parse_number(text, 0, max_memory_size)))
+      @place_space(parse_number(text, 0, max_memory_size))
     }
     (".isa" | ".entry" | ".vector" | ".export" | ".import" | ".u8" | ".u32" | ".space", _) =>
       fail :wrong_operands(name)
@@ -151,32 +154,47 @@ fn Pass.instruction(edit self, mnemonic: Str, texts: [Str]) fails Mistake {
   if isa is :word { @advance(@end.round_up(4) - @end) }
   if @first_instruction is none { @first_instruction = Target { isa, address: u32(@end) } }
   @bind_labels(isa)
-  @place(encode.encode(mnemonic, texts.map(text => parse_operand(text, isa)), isa))
+  @place_code(encode.encode(mnemonic, texts.map(text => parse_operand(text, isa)), isa))
 }
 
-fn Pass.place_data(edit self, take code: Code) fails Mistake {
-  @bind_labels()
-  @place(code)
-}
-
-fn Pass.place(edit self, take code: Code) fails Mistake {
+fn Pass.place_code(edit self, take code: Code) fails Mistake {
   if code.hole is some(hole) and @number_for(hole) is some(number) {
-    @append(:code(Code { bytes: code.filled(number, @end) }))
+    @append(code.filled(number, @end))
   } else {
-    @append(:code(code))
+    @append(code.bytes, code.hole)
   }
 }
 
-fn Pass.append(edit self, take contents: Contents) fails Mistake {
+fn Pass.place_u32(edit self, take value: Value) fails Mistake {
+  if @evaluate(value) is some(number) {
+    @append(number.le_bytes())
+  } else {
+    @append([0, 0, 0, 0], Hole { offset: 0, slot: :whole, value })
+  }
+}
+
+fn Pass.place_space(edit self, size: MemorySize) fails Mistake {
   address = @end
-  @advance(contents.size())
+  @advance(size)
+  match @goal {
+    :labels => {}
+    :image(_) => @image.grow_to(@end, 0)
+    :module => @pieces.push(Piece { line: @line, address, contents: :space(size) })
+  }
+}
+
+fn Pass.append(edit self, bytes: [u8], hole: Hole? = none) fails Mistake {
+  require hole is not some(gap) or gap.offset + gap.slot.size <= bytes.size
+
+  address = @end
+  @advance(bytes.size)
   match @goal {
     :labels => {}
     :image(_) => {
-      @image.grow_to(@end, 0)
-      if contents is :code(code) { @image[address..].copy_from(code.bytes) }
+      @image.grow_to(address, 0)  // This is the alignment of word code.
+      @image.extend(bytes)
     }
-    :module => @pieces.push(Piece { line: @line, address, contents })
+    :module => @pieces.push(Piece { line: @line, address, contents: :code(Code { bytes, hole }) })
   }
 }
 

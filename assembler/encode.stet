@@ -46,7 +46,7 @@ fn byte_code(opcode: u8, form: byte_set.Form, operands: [Operand]) -> Code? {
   }
 }
 
-pub fn with_hole(take bytes: List<u8>, offset: u8, slot: Slot, take value: Value) -> Code {
+fn with_hole(take bytes: List<u8>, offset: u8, slot: Slot, take value: Value) -> Code {
   require offset + slot.size <= bytes.size
 
   Code { bytes, hole: Hole { offset, slot, value } }

@@ -162,7 +162,7 @@ fn Placed.final_bytes(
   exports: Exports,
 ) -> List<u8> fails BadLink {
   hole = code.hole else return code.bytes
-  code.filled(@evaluate(hole.value, exports), address) catch Mistake(mistake) {
+  (copy code).filled(@evaluate(hole.value, exports), address) catch Mistake(mistake) {
     if mistake is :branch_too_far { fail :out_of_reach(hole.value.subject(), @name, line) }
     fail :does_not_fit(hole.value.subject(), @name, line)
   }
