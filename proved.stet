@@ -1,4 +1,5 @@
 // The rules that take several calls to state. This file is only here for its proofs.
+import ./assembler/module { Module }
 import ./core/alu
 import ./core/cpu { Cpu }
 import ./core/fault { Problem }
@@ -367,4 +368,12 @@ spec fn cause_of(op: Op) -> Cause? {
     :exit_interrupt => :interrupt_exit
     else => none
   }
+}
+
+// It's the same module in every way, so it links to the same image and map.
+pub fn a_saved_module_reads_back(saved: Module) -> Module {
+  claim succeeds and identical(result, saved)
+
+  proof maps_go_by_entries()
+  Module.from_bytes(saved.to_bytes())
 }

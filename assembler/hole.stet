@@ -41,8 +41,56 @@ pub data Hole { offset: u8, slot: Slot, value: Value }
 pub data Code { bytes: List<u8>, hole: Hole? = none }
   where hole is not some(gap) or gap.offset + gap.slot.size <= bytes.size
 
+spec fn half_at(bytes: [u8], at: Int) -> Int {
+  (bytes.get(at) else 0) + 0x100 * (bytes.get(at + 1) else 0)
+}
+
+// What the field at `at` means by ISA.md, in code that's placed at `address`.
+spec fn Slot.meaning(self, bytes: [u8], at: Int, address: Int) -> Int {
+  low = half_at(bytes, at)
+  match self {
+    :line => bytes.get(at) else 0
+    :signed_half => if low < 0x8000 { low } else { low + 0xffff_0000 }
+    :unsigned_half => low
+    :word_branch => {
+      top = bytes.get(at + 2) else 0
+      distance = low + 0x1_0000 * (top % 0x40) - if top % 0x80 >= 0x40 { 0x40_0000 } else { 0 }
+      address + distance + if top >= 0x80 { 0x8000_0000 } else { 0 }
+    }
+    :whole => low + 0x1_0000 * half_at(bytes, at + 2)
+    :two_halves => low + 0x1_0000 * half_at(bytes, at + 4)
+  }
+}
+
+spec fn Slot.can_hold(self, value: u32, address: Int) -> Bool {
+  match self {
+    :line => value < 8
+    :signed_half => value < 0x8000 or value >= 0xffff_8000
+    :unsigned_half => value < 0x1_0000
+    :word_branch => -0x40_0000 <= value % 0x8000_0000 - address < 0x40_0000
+    :whole | :two_halves => true
+  }
+}
+
+// In `bytes`, the hole means `value`, and all the rest is this code's.
+pub spec fn Code.is_filled_as(self, bytes: [u8], value: Int, address: Int) -> Bool {
+  opaque
+
+  hole = @hole else return bytes == @bytes
+  bytes.size == @bytes.size
+    and hole.slot.meaning(bytes, hole.offset, address) == value
+    and every at in 0..bytes.size {
+      hole.offset <= at < hole.offset + hole.slot.size or bytes[at] == @bytes[at]
+    }
+}
+
 // Returns the bytes of this code, if it's placed at `address` and its hole is given `value`.
 pub fn Code.filled(take self, value: u32, address: MemorySize) -> List<u8> fails Mistake {
+  claim fails == (@hole is some(gap) and not gap.slot.can_hold(value, address))
+  claim if succeeds {
+    result.size == @bytes.size and @is_filled_as(result, value, address)
+  }
+
   Code { bytes: unfilled, hole } = take self
   var bytes = unfilled
   Hole { offset, slot, .. } = hole else return bytes

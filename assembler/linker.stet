@@ -43,6 +43,12 @@ fn check_module_names(modules: [(Text, Module)]) fails BadLink {
 // Also returns the image's size.
 fn lay_out(modules: [(Text, Module)], max_image_size: MemorySize) -> (List<Placed>, MemorySize)
     fails BadLink {
+  claim if succeeds {
+    header_size <= result.1 <= max_image_size
+      and result.0.size == modules.size
+      and every placed in result.0 { placed.module.end + placed.shift <= result.1 }
+  }
+
   if max_image_size < header_size { fail :too_large(max_image_size) }
   var layout = List<Placed>(), end = header_size
   for index, (name, module) in modules {
@@ -117,6 +123,8 @@ fn find_handler(layout: [Placed], line: Line, exports: Exports) -> u32 fails Bad
 }
 
 fn find_spans(layout: [Placed]) -> List<Span> {
+  claim every span in result { span.module < layout.size }
+
   var spans = List<Span>()
   for module, placed in layout {
     for piece in placed.module.pieces {
