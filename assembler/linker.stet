@@ -5,8 +5,9 @@ import ../core/memory { MemorySize, max_memory_size }
 import ./bad_link { BadLink }
 import ./hole { Code, Value }
 import ./link_map { LinkMap, Span }
+import ./link_rules as rules
 import ./mistake { Mistake }
-import ./module { Module }
+import ./module { Module, Piece }
 
 // Neither set has an opcode 0, so code that runs off its module faults in these zeros.
 const min_gap = 4
@@ -17,17 +18,51 @@ pub data Linked { image: List<u8>, map: LinkMap }
 type Placed { name: Str, module: read Module, shift: MemorySize }
   where module.end + shift <= max_memory_size
 
+spec fn Placed.start(self) -> Int { header_size + @shift }
+
+spec fn Placed.end(self) -> Int { @module.end + @shift }
+
 type Exports = Map<Text, u32>
 
 pub fn link(modules: [(Text, Module)], entry: Str?, max_image_size: MemorySize) -> Linked
     fails BadLink {
+  claim if succeeds { result.image.size == rules.image_size(modules) }
+  claim if succeeds {
+    every index in 0..modules.size {
+      rules.has_exports_of(result.map.exports, modules[index].1, rules.shift_of(modules, index))
+    }
+  }
+
+  claim if succeeds {
+    every name, _ in result.map.exports {
+      any index in 0..modules.size { modules[index].1.exports.has(name) }
+    }
+  }
+
+  claim if succeeds {
+    every index in 0..modules.size {
+      rules.holds_module(
+        result.image,
+        modules[index].1,
+        rules.shift_of(modules, index),
+        result.map.exports,
+      )
+    }
+  }
+
+  claim if succeeds {
+    every address in 36..result.image.size {
+      result.image[address] == 0 or any index in 0..modules.size {
+        rules.has_code_at(modules[index].1, rules.shift_of(modules, index), address)
+      }
+    }
+  }
+
   check_module_names(modules)
   (layout, size) = lay_out(modules, max_image_size)
   exports = find_exports(layout)
   check_imports(layout, exports)
-  var image = make_header(layout, entry, exports)
-  image.grow_to(size, 0)
-  for placed in layout { placed.write(edit image, exports) }
+  image = make_image(make_header(layout, entry, exports), layout, size, exports)
   module_names: List<Text> = modules.map(((name, _)) => name)
   Linked { image, map: LinkMap { exports, module_names, spans: find_spans(layout) } }
 }
@@ -40,18 +75,40 @@ fn check_module_names(modules: [(Text, Module)]) fails BadLink {
   }
 }
 
+spec fn is_layout_of(layout: [Placed], modules: [(Text, Module)]) -> Bool {
+  layout.size <= modules.size and every index, placed in layout {
+    identical(placed.module, modules[index].1) and placed.shift == rules.shift_of(modules, index)
+  }
+}
+
+spec fn is_in_order(layout: [Placed], size: Int) -> Bool {
+  every index, placed in layout {
+    placed.end() <= size and every earlier in 0..index { layout[earlier].end() <= placed.start() }
+  }
+}
+
 // Also returns the image's size.
 fn lay_out(modules: [(Text, Module)], max_image_size: MemorySize) -> (List<Placed>, MemorySize)
     fails BadLink {
   claim if succeeds {
     header_size <= result.1 <= max_image_size
       and result.0.size == modules.size
-      and every placed in result.0 { placed.module.end + placed.shift <= result.1 }
+      and result.1 == rules.image_size(modules)
+      and is_in_order(result.0, result.1)
+      and is_layout_of(result.0, modules)
   }
 
   if max_image_size < header_size { fail :too_large(max_image_size) }
   var layout = List<Placed>(), end = header_size
   for index, (name, module) in modules {
+    invariant layout.size == index and is_in_order(layout, end) and is_layout_of(layout, modules)
+    invariant end
+      == if index == 0 {
+        36
+      } else {
+        modules[index - 1].1.end + rules.shift_of(modules, index - 1)
+      }
+
     start = if index == 0 { end } else { (end + min_gap).round_up(4) }
     shift = start - header_size
     end = module.end + shift
@@ -63,9 +120,41 @@ fn lay_out(modules: [(Text, Module)], max_image_size: MemorySize) -> (List<Place
 }
 
 fn find_exports(layout: [Placed]) -> Exports fails BadLink {
+  claim if succeeds {
+    every placed in layout { rules.has_exports_of(result, placed.module, placed.shift) }
+  }
+
+  claim if succeeds {
+    every name, _ in result {
+      any placed in layout { placed.module.exports.has(name) }
+    }
+  }
+
   var exports = Exports(), exporters = Map<Text, Str>()
-  for placed in layout {
+  for index, placed in layout {
+    invariant every name, _ in exports {
+      exporters.has(name) and any each in layout { each.module.exports.has(name) }
+    }
+
+    invariant every done in 0..index {
+      rules.has_exports_of(exports, layout[done].module, layout[done].shift)
+    }
+
     for label in placed.module.exports {
+      invariant every name, _ in exports {
+        exporters.has(name) and any each in layout { each.module.exports.has(name) }
+      }
+
+      invariant every done in 0..index {
+        rules.has_exports_of(exports, layout[done].module, layout[done].shift)
+      }
+
+      invariant every name in placed.module.exports {
+        _rest.has(name)
+          or (exports.get(name) is some(value)
+            and value == rules.final_value(placed.module.labels[name], placed.shift))
+      }
+
       if exporters.get(label) is some(first) { fail :exported_twice(label, first, placed.name) }
       exporters[label] = placed.name
       exports[label] = placed.moved(placed.module.labels[label])
@@ -84,6 +173,8 @@ fn check_imports(layout: [Placed], exports: Exports) fails BadLink {
 }
 
 fn make_header(layout: [Placed], entry: Str?, exports: Exports) -> List<u8> fails BadLink {
+  claim if succeeds { result.size == header_size }
+
   var bytes = List.filled(header_size, u8(0))
   bytes.store_le32(entry_address, find_entry(layout, entry, exports))
   for line in 0..line_count {
@@ -122,6 +213,55 @@ fn find_handler(layout: [Placed], line: Line, exports: Exports) -> u32 fails Bad
   }
 }
 
+fn make_image(
+  take header: List<u8>,
+  layout: [Placed],
+  size: MemorySize,
+  exports: Exports,
+) -> List<u8> fails BadLink {
+  proved require header.size == header_size <= size and is_in_order(layout, size)
+
+  claim if succeeds {
+    result.size == size and every placed in layout {
+      rules.holds_module(result, placed.module, placed.shift, exports)
+    }
+  }
+
+  claim if succeeds { is_otherwise_zero(result, layout) }
+
+  var image = header
+  image.grow_to(size, 0)
+  for index, placed in layout {
+    invariant image.size == size and is_otherwise_zero(image, layout)
+    invariant every done in 0..index {
+      rules.holds_module(image, layout[done].module, layout[done].shift, exports)
+    }
+
+    spec before = image
+    placed.write(edit image, exports)
+    prove every done in 0..index {
+      rules.holds_module(image, layout[done].module, layout[done].shift, exports)
+    } by {
+      rules.later_bytes_leave_a_module_alone(
+        before,
+        image,
+        layout[done].module,
+        layout[done].shift,
+        exports,
+      )
+    }
+  }
+
+  image
+}
+
+spec fn is_otherwise_zero(image: [u8], layout: [Placed]) -> Bool {
+  every address in header_size..image.size {
+    image[address] == 0
+      or any placed in layout { rules.has_code_at(placed.module, placed.shift, address) }
+  }
+}
+
 fn find_spans(layout: [Placed]) -> List<Span> {
   claim every span in result { span.module < layout.size }
 
@@ -139,6 +279,8 @@ fn find_spans(layout: [Placed]) -> List<Span> {
 fn Placed.moved(self, target: Target) -> u32 {
   require target.address <= @module.end
 
+  claim result == rules.final_value(target, @shift)
+
   Target { ..target, address: target.address + u32(@shift) }.bits()
 }
 
@@ -148,6 +290,10 @@ fn Placed.label_value(self, name: Str, exports: Exports) -> u32? {
 }
 
 fn Placed.evaluate(self, value: Value, exports: Exports) -> u32 fails BadLink {
+  claim if succeeds {
+    rules.resolved(value, @module, @shift, exports) == Int(result)
+  }
+
   value.evaluate(name => @label_value(name, exports))
     else fail :import_not_exported(value.subject(), @name)
 }
@@ -155,23 +301,57 @@ fn Placed.evaluate(self, value: Value, exports: Exports) -> u32 fails BadLink {
 fn Placed.write(self, edit image: List<u8>, exports: Exports) fails BadLink {
   require @module.end + @shift <= image.size
 
-  for piece in @module.pieces {
+  claim image.size == old image.size
+  claim if succeeds { rules.holds_module(image, @module, @shift, exports) }
+  claim if succeeds { @changed_only_its_code(old image, image) }
+
+  spec var written = 0
+  for index, piece in @module.pieces {
+    invariant @changed_only_its_code(old image, image)
+    invariant written == if index == 0 { 0 } else { @module.pieces[index - 1].end() }
+    invariant every done in 0..index { @module.pieces[done].end() <= written }
+    invariant every done in 0..index { @holds_piece(image, @module.pieces[done], exports) }
+
+    spec before = image
+    spec written = piece.end()
     :code(code) = piece.contents else continue
-    address = piece.address + @shift
-    image[address..piece.end() + @shift].copy_from(@final_bytes(code, address, piece.line, exports))
+    image[piece.address + @shift..piece.end() + @shift].copy_from(
+      @final_bytes(piece, code, exports)
+    )
+    prove every done in 0..index {
+      @bytes_of(image, @module.pieces[done]) == @bytes_of(before, @module.pieces[done])
+    }
   }
 }
 
-fn Placed.final_bytes(
-  self,
-  code: Code,
-  address: MemorySize,
-  line: Int,
-  exports: Exports,
-) -> List<u8> fails BadLink {
+spec fn Placed.bytes_of(self, image: [u8], piece: Piece) -> [u8] {
+  image.slice(piece.address + @shift, piece.end() + @shift) else []
+}
+
+spec fn Placed.holds_piece(self, image: [u8], piece: Piece, exports: Exports) -> Bool {
+  rules.is_linked_as(piece, @bytes_of(image, piece), @module, @shift, exports)
+}
+
+spec fn Placed.changed_only_its_code(self, before: [u8], after: [u8]) -> Bool {
+  after.size == before.size and every address in 0..after.size {
+    after[address] == before[address]
+      or (address >= @start() and rules.has_code_at(@module, @shift, address))
+  }
+}
+
+fn Placed.final_bytes(self, piece: Piece, code: Code, exports: Exports) -> List<u8> fails BadLink {
+  proved require piece.contents == :code(code) and piece.address <= @module.end
+
+  claim if succeeds {
+    result.size == code.bytes.size and rules.is_linked_as(piece, result, @module, @shift, exports)
+  }
+
   hole = code.hole else return code.bytes
-  (copy code).filled(@evaluate(hole.value, exports), address) catch Mistake(mistake) {
-    if mistake is :branch_too_far { fail :out_of_reach(hole.value.subject(), @name, line) }
-    fail :does_not_fit(hole.value.subject(), @name, line)
+  (copy code).filled(
+    @evaluate(hole.value, exports),
+    piece.address + @shift,
+  ) catch Mistake(mistake) {
+    if mistake is :branch_too_far { fail :out_of_reach(hole.value.subject(), @name, piece.line) }
+    fail :does_not_fit(hole.value.subject(), @name, piece.line)
   }
 }
