@@ -68,6 +68,23 @@ pub spec fn holds_module(image: [u8], module: Module, shift: Int, exports: Map<T
   }
 }
 
+// The header has the module's handlers, and its `.entry` unless the host named one.
+pub spec fn has_targets_of(
+  header: [u8],
+  module: Module,
+  shift: Int,
+  exports: Map<Text, u32>,
+  is_entry_named: Bool,
+) -> Bool {
+  header.size == 36
+    and (is_entry_named
+      or module.entry is not some(entry)
+      or resolved(entry, module, shift, exports) == Int(header.load_le32(0)))
+    and every line, handler in module.handlers {
+      resolved(handler, module, shift, exports) == Int(header.load_le32(4 + 4 * line))
+    }
+}
+
 // Past the header, every other byte has to be zero.
 pub spec fn has_code_at(module: Module, shift: Int, address: Int) -> Bool {
   any piece in module.pieces {

@@ -28,6 +28,10 @@ pub fn link(modules: [(Text, Module)], entry: Str?, max_image_size: MemorySize) 
     fails BadLink {
   claim if succeeds { result.image.size == rules.image_size(modules) }
   claim if succeeds {
+    every name: Text { result.map.value_of(name) == result.map.exports.get(name) }
+  }
+
+  claim if succeeds {
     every index in 0..modules.size {
       rules.has_exports_of(result.map.exports, modules[index].1, rules.shift_of(modules, index))
     }
@@ -56,6 +60,22 @@ pub fn link(modules: [(Text, Module)], entry: Str?, max_image_size: MemorySize) 
         rules.has_code_at(modules[index].1, rules.shift_of(modules, index), address)
       }
     }
+  }
+
+  claim if succeeds {
+    every index in 0..modules.size {
+      rules.has_targets_of(
+        result.image[..36],
+        modules[index].1,
+        rules.shift_of(modules, index),
+        result.map.exports,
+        entry is not none,
+      )
+    }
+  }
+
+  claim if succeeds and entry is some(name) {
+    result.map.value_of(name) == result.image.load_le32(0)
   }
 
   check_module_names(modules)
@@ -174,6 +194,12 @@ fn check_imports(layout: [Placed], exports: Exports) fails BadLink {
 
 fn make_header(layout: [Placed], entry: Str?, exports: Exports) -> List<u8> fails BadLink {
   claim if succeeds { result.size == header_size }
+  claim if succeeds and entry is some(name) { exports.get(name) == result.load_le32(0) }
+  claim if succeeds {
+    every placed in layout {
+      rules.has_targets_of(result, placed.module, placed.shift, exports, entry is not none)
+    }
+  }
 
   var bytes = List.filled(header_size, u8(0))
   bytes.store_le32(entry_address, find_entry(layout, entry, exports))
@@ -185,6 +211,10 @@ fn make_header(layout: [Placed], entry: Str?, exports: Exports) -> List<u8> fail
 }
 
 fn find_entry(layout: [Placed], entry: Str?, exports: Exports) -> u32 fails BadLink {
+  claim if succeeds and entry is none {
+    every placed in layout { placed.agrees(placed.module.entry, result, exports) }
+  }
+
   if entry is some(label) {
     return exports.get(label) else fail :entry_not_exported(label)
   }
@@ -206,11 +236,21 @@ fn first_instruction(layout: [Placed]) -> u32? {
 
 // Returns 0 if the line has no handler.
 fn find_handler(layout: [Placed], line: Line, exports: Exports) -> u32 fails BadLink {
+  claim if succeeds {
+    every placed in layout {
+      placed.agrees(placed.module.handlers.get(line), result, exports)
+    }
+  }
+
   match layout.filter_map(placed => (placed, try placed.module.handlers.get(line))) {
     [] => 0
     [(placed, value)] => placed.evaluate(value, exports)
     [(first, _), (second, _), ..] => fail :two_handlers(line, first.name, second.name)
   }
+}
+
+spec fn Placed.agrees(self, wanted: Value?, target: u32, exports: Exports) -> Bool {
+  wanted is not some(value) or rules.resolved(value, @module, @shift, exports) == Int(target)
 }
 
 fn make_image(
@@ -227,12 +267,16 @@ fn make_image(
     }
   }
 
-  claim if succeeds { is_otherwise_zero(result, layout) }
+  claim if succeeds {
+    result[..header_size] == header and is_otherwise_zero(result, layout)
+  }
 
   var image = header
   image.grow_to(size, 0)
   for index, placed in layout {
-    invariant image.size == size and is_otherwise_zero(image, layout)
+    invariant image.size == size
+      and image[..header_size] == old header
+      and is_otherwise_zero(image, layout)
     invariant every done in 0..index {
       rules.holds_module(image, layout[done].module, layout[done].shift, exports)
     }
