@@ -34,6 +34,8 @@ pub fn assemble_module(source: Str, max_image_size: MemorySize = max_memory_size
   pass = run_pass(source, max_image_size, :module)
   exports = pass.check_names()
   Pass { end, pieces, labels, imports, entry, handlers, first_instruction, .. } = take pass
+
+  // allow(slow-guard): It's one quick pass over what has just been assembled.
   Module { end, pieces, labels, exports, imports, entry, handlers, first_instruction }
 }
 

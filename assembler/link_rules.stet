@@ -91,21 +91,3 @@ pub spec fn has_code_at(module: Module, shift: Int, address: Int) -> Bool {
     piece.contents is :code(_) and piece.address + shift <= address < piece.end() + shift
   }
 }
-
-pub proof fn later_bytes_leave_a_module_alone(
-  before: [u8],
-  after: [u8],
-  module: Module,
-  shift: Int,
-  exports: Map<Text, u32>,
-) {
-  require holds_module(before, module, shift, exports), after.size == before.size
-  require every at in 0..before.size { at >= module.end + shift or after[at] == before[at] }
-
-  claim holds_module(after, module, shift, exports)
-
-  prove every piece in module.pieces {
-    after[piece.address + shift..piece.end() + shift]
-      == before[piece.address + shift..piece.end() + shift]
-  }
-}

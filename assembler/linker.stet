@@ -27,33 +27,19 @@ type Exports = Map<Text, u32>
 pub fn link(modules: [(Text, Module)], entry: Str?, max_image_size: MemorySize) -> Linked
     fails BadLink {
   claim if succeeds { result.image.size == rules.image_size(modules) }
-  claim if succeeds {
-    every name: Text { result.map.value_of(name) == result.map.exports.get(name) }
-  }
 
+  // Wherever a module lands, its exports and its uses of labels have their final values.
   claim if succeeds {
-    every index in 0..modules.size {
-      rules.has_exports_of(result.map.exports, modules[index].1, rules.shift_of(modules, index))
+    every index, (_, module) in modules {
+      shift = rules.shift_of(modules, index)
+      values = result.map.exports
+      rules.has_exports_of(values, module, shift)
+        and rules.holds_module(result.image, module, shift, values)
+        and rules.has_targets_of(result.image[..36], module, shift, values, entry is not none)
     }
   }
 
-  claim if succeeds {
-    every name, _ in result.map.exports {
-      any index in 0..modules.size { modules[index].1.exports.has(name) }
-    }
-  }
-
-  claim if succeeds {
-    every index in 0..modules.size {
-      rules.holds_module(
-        result.image,
-        modules[index].1,
-        rules.shift_of(modules, index),
-        result.map.exports,
-      )
-    }
-  }
-
+  // Nothing is written in a gap, in alignment or in a `.space`.
   claim if succeeds {
     every address in 36..result.image.size {
       result.image[address] == 0 or any index in 0..modules.size {
@@ -62,15 +48,14 @@ pub fn link(modules: [(Text, Module)], entry: Str?, max_image_size: MemorySize) 
     }
   }
 
+  // The host can find every export, and nobody can find a private label.
   claim if succeeds {
-    every index in 0..modules.size {
-      rules.has_targets_of(
-        result.image[..36],
-        modules[index].1,
-        rules.shift_of(modules, index),
-        result.map.exports,
-        entry is not none,
-      )
+    every name: Text { result.map.value_of(name) == result.map.exports.get(name) }
+  }
+
+  claim if succeeds {
+    every name, _ in result.map.exports {
+      any index in 0..modules.size { modules[index].1.exports.has(name) }
     }
   }
 
@@ -273,29 +258,7 @@ fn make_image(
 
   var image = header
   image.grow_to(size, 0)
-  for index, placed in layout {
-    invariant image.size == size
-      and image[..header_size] == old header
-      and is_otherwise_zero(image, layout)
-    invariant every done in 0..index {
-      rules.holds_module(image, layout[done].module, layout[done].shift, exports)
-    }
-
-    spec before = image
-    placed.write(edit image, exports)
-    prove every done in 0..index {
-      rules.holds_module(image, layout[done].module, layout[done].shift, exports)
-    } by {
-      rules.later_bytes_leave_a_module_alone(
-        before,
-        image,
-        layout[done].module,
-        layout[done].shift,
-        exports,
-      )
-    }
-  }
-
+  for placed in layout { placed.write(edit image, exports) }
   image
 }
 
@@ -351,20 +314,15 @@ fn Placed.write(self, edit image: List<u8>, exports: Exports) fails BadLink {
 
   spec var written = 0
   for index, piece in @module.pieces {
-    invariant @changed_only_its_code(old image, image)
     invariant written == if index == 0 { 0 } else { @module.pieces[index - 1].end() }
     invariant every done in 0..index { @module.pieces[done].end() <= written }
     invariant every done in 0..index { @holds_piece(image, @module.pieces[done], exports) }
 
-    spec before = image
     spec written = piece.end()
     :code(code) = piece.contents else continue
     image[piece.address + @shift..piece.end() + @shift].copy_from(
       @final_bytes(piece, code, exports)
     )
-    prove every done in 0..index {
-      @bytes_of(image, @module.pieces[done]) == @bytes_of(before, @module.pieces[done])
-    }
   }
 }
 
