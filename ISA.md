@@ -107,4 +107,28 @@ A label on an instruction is that instruction's target, with its set's bit, so a
 | `.vector line, value` | Set a line's handler |
 | `.u8 number, …`, `.u32 value, …` | Place data |
 | `.space number` | Place that many zero bytes |
+| `.export name` | Offer one of this source's labels to other modules and to the host |
+| `.import name` | Use another module's export wherever a label may go, whichever set it's in. Only a module can import |
 | `li rd, value` | Load any value in word code, with a `mov` and a `movt` |
+
+## Modules and linking
+A module is a source that's been assembled alone. It may mix both sets, or hold only data. `.export` and `.import` may stand on any line, and repeating one changes nothing. Other labels are private. It's a mistake to export a name that the source doesn't define, to import one that it does, or to use one that's neither defined nor imported.
+
+The host gives modules in order, each under a name, and gets an image and a map.
+- **Layout.** The first module starts just after the header. Each later one starts at the first multiple of 4 that leaves at least four zero bytes after the one before, so code that runs off its module faults. Nothing follows the last.
+- **Values.** Labels take their final values, with their set's bit. Only then is it judged whether one fits its field, or a branch reaches. A label at a module's end is a plain address. A number means the same wherever its module lands, also as a branch's target.
+- **The header.** The host may name an export as the entry, which overrides every `.entry`. Otherwise it's the one `.entry`, or without any, the image's first instruction. Any module may set a line's handler.
+- **The map** gives each export's value by name. Given an address or a target, it gives the module and the source line that placed that byte. It gives nothing for a private name, the header, gaps between modules, alignment, or an address past the image.
+
+| A link is refused for | With this case of `BadLink` |
+|-|-|
+| Two modules of one name | `module_named_twice(module)` |
+| A name that two modules export | `exported_twice(label, first, second)` |
+| An import that nobody exports, even if it's unused | `import_not_exported(label, module)` |
+| A host's entry that nobody exports | `entry_not_exported(label)` |
+| Two `.entry`s, unless the host names the entry | `two_entries(first, second)` |
+| Two handlers for one line | `two_handlers(interrupt, first, second)` |
+| No entry and no instruction | `nothing_to_start_at` |
+| A value that doesn't fit its field | `does_not_fit(label, module, line)` |
+| A branch that can't reach its target | `out_of_reach(target, module, line)` |
+| An image that's larger than `max_image_size` | `too_large(max_image_size)` |

@@ -2,7 +2,7 @@
 
 A Stet package that emulates one processor with two instruction sets. The *byte set* has byte-sized opcodes, and its carry means "borrowed". The *word set* has fixed 32-bit words, and its carry means "didn't borrow". The top bit of every branch target selects the decoder, so jumps, calls, returns and interrupts cross in either direction. Both sets work on one register file, which a crossing never copies.
 
-The package assembles and runs mixed images, and reports their results and what their crossings cost. [ISA.md](ISA.md) describes both sets and their assembly language.
+The package assembles, links and runs mixed images, and reports their results and what their crossings cost. [ISA.md](ISA.md) describes both sets, their assembly language and the rules of linking.
 
 ## Using it
 
@@ -46,6 +46,57 @@ demo/main.stet drives a Machine: a byte-code sort calls a word-code comparison w
 
     stet build demo/main.stet -o tmp/demo && tmp/demo
 
+## Linking
+Each firm can assemble its source alone, and ship the module as bytes. A host links them, finds routines by name, and traces an address back to its source line.
+
+```stet
+import local/duocore { Module, Options }
+
+const app_source = """
+  .import pick
+  .export main
+  .isa byte
+  main: cmp a, b
+    call pick
+  done: hlt
+  """
+
+const lib_source = """
+  .export pick
+  .isa word
+  pick: bhs done    ; This `done` is private, so it doesn't clash with the app's.
+    mov r0, r1
+  done: ret
+  """
+
+fn main() {
+  shipped = duocore.assemble_module(lib_source).to_bytes()  // The other firm does this.
+
+  lib = Module.from_bytes(shipped)
+  app = duocore.assemble_module(app_source)
+  linked = duocore.link([("lib", lib), ("app", app)], entry: "main", max_image_size: 4096)
+  report = duocore.run(linked.image, 1000, Options { arguments: [3, 8, 0, 0] })
+  Console.print("the larger is {report.results[0]}")
+  if linked.map.value_of("pick") is some(pick) and linked.map.origin_of(pick) is some(origin) {
+    Console.print("pick is 0x{pick.hex(8)}, from {origin}")
+  }
+}
+```
+
+That prints
+
+    the larger is 8
+    pick is 0x80000024, from line 3 of `lib`
+
+| Call | What it does |
+|-|-|
+| `assemble_module(source, max_image_size)` | Returns a Module, or fails with the line and its mistake. The optional limit is on the image that it would make if linked alone |
+| `module.to_bytes()` | Saves it. The bytes hold its labels' names and its line numbers, but not its source |
+| `Module.from_bytes(saved)` | Reads it back, or fails with `BadModule` unless the bytes are exactly one whole module. It takes memory in proportion to the bytes |
+| `link(modules, entry, max_image_size)` | Returns an `image` and a `map`, or fails with a case of `BadLink`. The last two arguments are optional. Pass the limit if you don't trust every module, since a tiny one can ask for 2 GiB |
+| `map.value_of(name)` | Returns an export's value, or none |
+| `map.origin_of(place)` | Returns the `module` and the `line` that placed the byte at an address or a target, or none. To trace a fault, pass `fault.at.bits()` |
+
 ## What's proved
 **Of whole runs,** for every image and every sequence of the host's calls:
 - `Machine.run` ends exactly as a plain processor would (plain.stet), which takes any interrupt that's due, decodes the bytes that are in memory now and executes them, one instruction at a time. That covers the registers, flags, memory, pending interrupts, tally and any fault. So the cache never shows, and the rules for single instructions below hold at every step of a run.
@@ -55,6 +106,13 @@ demo/main.stet drives a Machine: a byte-code sort calls a word-code comparison w
 - `Machine.new` starts with the image, the entry, the registers, the flags and the state of interrupts that ISA.md gives. `write` stores all of its bytes or none. `raise` and `set_register` change just what they name.
 - No image and no source can make `run`, `Machine.run` or `assemble` panic or loop forever, unless a count in the tally reaches 2^63. That's checked at run time, and is the package's only panic.
 - `assemble` never makes an image that's larger than `max_image_size`.
+
+**Of linking,** for every list of modules, in any order (assembler/link_rules.stet has the terms):
+- If a link succeeds, each module is where ISA.md puts it. Every field that a module left open means its label's final value, with its set's bit, or its branch's number. The rest of the module's bytes are unchanged, and every other byte after the header is zero.
+- The header has the final value of each `.vector`, and of the host's entry or else the `.entry`.
+- The map gives every export's final value, and nothing for any other name.
+- A module that's saved and read back is the same module, so it links to the same image and map.
+- No source, bytes or list of modules can make `assemble_module`, `to_bytes`, `from_bytes` or `link` panic or loop forever. `link` never makes an image that's larger than `max_image_size`.
 
 **Of single instructions and interrupts,** for every state (most of these are in proved.stet):
 - After a comparison, or a subtraction that sets the flags (other than `sbb` and `sbcs`), the tests for equality and for signed and unsigned order give the true answer in either set. A conditional jump goes the same way if control has crossed in between, or an interrupt has been taken and exited. Only arithmetic, a write of the status word or an exit changes the flags.
@@ -69,7 +127,9 @@ demo/main.stet drives a Machine: a byte-code sort calls a word-code comparison w
 ## What's only tested
 The rules above are proved of instructions once they're decoded, and the plain processor uses the package's own decoders and core. So it's only tested that each opcode stands for the operation, registers and condition that ISA.md gives it: that `rfe` is an exit, say, or that `bhi` tests for unsigned order. Apart from those rules, so is what each operation computes, and which fault is reported for code that can't be decoded. So are the default prices, and the bytes and messages that the assembler produces.
 
-The main test runs random images, which fault, overwrite their own code and take interrupts, beside an independent model that has two separate processors and copies its registers at each crossing. It runs them both packed into a small memory and spread out so that their addresses collide in the cache.
+Linking is proved of modules once they're assembled. So it's only tested that a module has the bytes, labels and open fields that its source asks for. So are which links are refused and with what reason, the entry when nothing names one, the zero for a line with no handler, the map's source lines, and which bytes `from_bytes` refuses. Random modules are linked beside a model that lays them out by itself, and pastes them into one source with numbers for labels. The memory that reading and refusing take was only measured by hand.
+
+The processor's main test runs random images, which fault, overwrite their own code and take interrupts, beside an independent model that has two separate processors and copies its registers at each crossing. It runs them both packed into a small memory and spread out so that their addresses collide in the cache.
 
 ## Speed
 On one server core, bench/main.stet measures 400 to 500 million instructions a second in either set, and 200 to 300 million in code that crosses every few instructions. A loop of 320 KB runs at about 200 million. Overwriting code that has been decoded empties the cache, so a short loop that does so on every pass runs at about 25 million.
