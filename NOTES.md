@@ -1,7 +1,7 @@
 # Notes
 
 ## Open questions
-- **Should a saved module hide its private labels' names?** It keeps them, since a refused link has to name the label that doesn't fit. No other module and no map can reach them, but whoever has the bytes can read them.
+- **Should a line with no handler stay pending after the host's call that raised it?** ISA.md keeps a line pending until it's taken, but the program has to be able to run on after any call, and that line would fault it. So it's dropped. A line that has a handler, or that was pending before the call, isn't.
 
 ## Rules that must always hold
 1. A comparison keeps its meaning when the other instruction set tests its flags.
@@ -14,9 +14,11 @@
 8. In any order of modules, every use of a label gets that label's final value, in the right instruction set, or the link is refused. Linking changes nothing else that a module says.
 9. A module that's saved and read back links to the same image and map.
 10. No source, bytes or list of modules can crash or hang the host.
+11. A call's tally is exactly what the machine's tally gained by it.
+12. No target or routine that the host calls can crash or hang it.
 
 ## Other rules
-- ISA.md is the definition of both sets, of interrupts and faults, of the assembly syntax, and of modules and linking.
+- ISA.md is the definition of both sets, of interrupts and faults, of the assembly syntax, of modules and linking, and of the host's calls.
 - Both sets push a return address on the shared stack.
 - Only a subtraction's carry is inverted by a crossing. An addition's crosses as it is.
 - `test` and `tst` aren't comparisons. Their carry crosses as it is, so after `test a, a` with a nonzero, `ja` jumps and `bhi` doesn't.
@@ -29,7 +31,7 @@
 - A program that overwrites its return address returns to what it wrote, in the set that its top bit selects.
 - Memory can have up to 2^31 - 1 bytes, since a target's top bit isn't part of the address.
 - A label belongs to whatever is placed next, even on a later line. So one that's meant to mark the end of a table gets the alignment and the top bit of any word code that follows. `end: .space 0` keeps it a plain address.
-- An interrupt can come between the two halves of an `li`. So `li sp, …` needs interrupts disabled, if a handler uses the stack.
+- An interrupt can come between the two halves of an `li`. So `li sp, …` needs interrupts disabled, if a handler uses the stack. The host's call can come there too, and pushes wherever sp points.
 - The assembler refuses a word branch that would only reach its target by wrapping round the 31 bits of an address, though the processor runs one.
 - `assemble` accepts just the sources that would link alone, and gives the same image. So it checks an `.export` and otherwise ignores it, and it refuses an `.import`.
 - A name that's both imported and defined is reported at its first `.import`. A module's mistakes in names are only reported if it has no others, and then the earliest is.
@@ -37,4 +39,11 @@
 - Two `.entry`s, or two handlers for a line, clash even if they have the same value. Two in one source are a mistake in that source, which a host's entry doesn't override.
 - A link gives one reason for its refusal, and a clash names the first two modules in it.
 - The map counts a `.space`'s bytes as placed by its line. It ignores the top bit of what it's asked about, even if that's the wrong set's.
+- A saved module keeps its private labels' names, since a refused link has to name the label that doesn't fit. No other module and no map can reach them, but whoever has the bytes can read them.
 - A saved module has no checksum. Damage that leaves a well-formed module, such as a changed opcode, isn't noticed.
+- The host belongs to neither set, so starting its call, returning to it and putting the program back are never crossings. A call that ends in the other set than it began in leaves the two directions' counts one further apart.
+- The host's return address is 0xFFFFFFFF, which no instruction's call can push. Any `ret` that pops it during the host's call ends the call, even in a handler or from another place on the stack. Going there in any other way, or outside a call, faults as misaligned word code.
+- However a call ends, the program gets back its flags, whether interrupts were enabled and the handlers that it was in, along with its place and its registers.
+- An interrupt that's taken during a call isn't taken again, even if the call ends inside its handler. What the handler did to the registers is undone with the rest.
+- A routine that's called while the program is in a handler runs inside that handler. Only more urgent lines interrupt it, and an exit takes it to the interrupted code, still within the call.
+- A call pushes its return address before it looks at the limit or the target. So that word stays in memory even with a limit of 0, and a stack with no room is the fault that's reported first.
