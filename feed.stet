@@ -1,13 +1,67 @@
 // Feeds the core its interrupts and its blocks, and proves that each amounts to plain steps.
 import ./core/cpu { Cpu, Flow }
+import ./core/fault { Fault }
 import ./core/op { Op }
 import ./core/tally { count_instructions }
 import ./plain { Status, instructions, state_of }
-import ./sets/block_cache { are_current, code_stays_current, place_of }
+import ./sets/block_cache { BlockCache, are_current, code_stays_current, place_of }
 import ./sets/decoder { decode }
 
+// Runs until the program stops, or returns `:onward` after `limit` instructions.
+pub fn run_blocks(edit cpu: Cpu, edit cache: BlockCache, limit: Size) -> Flow fails Fault {
+  proved require cache.agrees_with(cpu.memory)
+
+  spec whole = plain.run(state_of(old cpu, :running), limit)
+
+  claim cache.agrees_with(cpu.memory)
+  claim if succeeds { whole == state_of(cpu, status_after(result)) }
+  claim if fails fault {
+    whole == state_of(cpu, :faulted(fault.problem)) and fault.at == cpu.pc
+  }
+
+  var left = limit
+  while left > 0 {
+    // The plain steps that are left lead to the same end.
+    invariant whole == plain.run(state_of(cpu, :running), left)
+    invariant cache.agrees_with(cpu.memory)
+    decreases left
+
+    (count, flow) = run_block(edit cpu, edit cache, left) catch problem {
+      fail Fault { at: cpu.pc, problem }
+    }
+
+    if flow is :halted { return flow }
+    left -= count
+  }
+
+  :onward
+}
+
+inline fn run_block(edit cpu: Cpu, edit cache: BlockCache, limit: Size) -> (Size, Flow) {
+  require limit > 0
+  proved require cache.agrees_with(cpu.memory)
+
+  spec whole = plain.run(state_of(old cpu, :running), limit)
+
+  claim cache.agrees_with(cpu.memory)
+  claim if succeeds { result.0 <= limit and (result.0 > 0 or result.1 is :halted) }
+  claim if succeeds {
+    whole == plain.run(state_of(cpu, status_after(result.1)), limit - result.0)
+  }
+
+  claim if fails problem { whole == state_of(cpu, :faulted(problem)) }
+
+  enter_due_interrupt(edit cpu)
+  spec entered = state_of(cpu, :running)
+  prove whole == plain.run(entered, limit)
+  proof plain.a_step_with_nothing_due(entered)
+  block = cache.fetch(edit cpu.memory, cpu.pc)
+  prove state_of(cpu, :running) == entered
+  execute_block(edit cpu, cache.ops[block.first..block.end], limit)
+}
+
 // This is the first half of a plain step, after which no other interrupt is due.
-pub inline fn enter_due_interrupt(edit cpu: Cpu) {
+inline fn enter_due_interrupt(edit cpu: Cpu) {
   spec stepped = plain.step(state_of(old cpu, :running))
 
   claim cpu.memory == old cpu.memory
@@ -25,7 +79,7 @@ pub inline fn enter_due_interrupt(edit cpu: Cpu) {
 
 // Executes consecutive instructions for as long as control goes onward. Returns how many were
 // completed, and what comes next.
-pub inline fn execute_block(edit cpu: Cpu, block: [Op], limit: Size) -> (Size, Flow) {
+inline fn execute_block(edit cpu: Cpu, block: [Op], limit: Size) -> (Size, Flow) {
   require limit > 0, block.size > 0
   proved require are_current(cpu.memory, cpu.pc, block)
   proved require not cpu.memory.has_code_changed, cpu.interrupts.due() is none

@@ -1,5 +1,5 @@
 // A whole processor: it loads an image, and feeds the core from whichever decoder is selected.
-import ./core/cpu { Cpu, Flow }
+import ./core/cpu { Cpu }
 import ./core/fault { Fault, Problem }
 import ./core/flags { Flags }
 import ./core/header { Line, entry_address, header_size }
@@ -7,7 +7,7 @@ import ./core/isa { Isa, Target }
 import ./core/memory { Memory, MemorySize }
 import ./core/registers { Register, can_name }
 import ./core/tally { Tally }
-import ./feed { enter_due_interrupt, execute_block, status_after }
+import ./feed { run_blocks }
 import ./plain { State, state_of }
 import ./runs
 import ./sets/block_cache { BlockCache }
@@ -103,18 +103,7 @@ pub fn Machine.run(edit self, max_instructions: Size) -> Stop fails Fault {
   claim crossing_balance(self) == crossing_balance(old self)
 
   proof runs.a_run_keeps_the_rules(state_of(@cpu, :running), max_instructions)
-  var left = max_instructions
-  while left > 0 {
-    // The plain steps that are left lead to the same end.
-    invariant whole == plain.run(state_of(@cpu, :running), left)
-    decreases left
-
-    (count, flow) = @run_block(left) catch problem { fail Fault { at: @cpu.pc, problem } }
-    if flow is :halted { return :halted }
-    left -= count
-  }
-
-  :paused
+  if run_blocks(edit @cpu, edit @cache, max_instructions) is :halted { :halted } else { :paused }
 }
 
 spec fn instruction_count(machine: Machine) -> Int {
@@ -125,27 +114,6 @@ spec fn crossing_balance(machine: Machine) -> Int {
   machine.tally().crossings_into(:word)
     - machine.tally().crossings_into(:byte)
     - Int(machine.pc().isa is :word)
-}
-
-inline fn Machine.run_block(edit self, limit: Size) -> (Size, Flow) {
-  require limit > 0
-
-  spec whole = plain.run(state_of(old @cpu, :running), limit)
-
-  claim if succeeds { result.0 <= limit and (result.0 > 0 or result.1 is :halted) }
-  claim if succeeds {
-    whole == plain.run(state_of(@cpu, status_after(result.1)), limit - result.0)
-  }
-
-  claim if fails problem { whole == state_of(@cpu, :faulted(problem)) }
-
-  enter_due_interrupt(edit @cpu)
-  spec entered = state_of(@cpu, :running)
-  prove whole == plain.run(entered, limit)
-  proof plain.a_step_with_nothing_due(entered)
-  block = @cache.fetch(edit @cpu.memory, @cpu.pc)
-  prove state_of(@cpu, :running) == entered
-  execute_block(edit @cpu, @cache.ops[block.first..block.end], limit)
 }
 
 // Raises an interrupt, as a device would. It stays pending until the program can take it.
