@@ -90,6 +90,7 @@ pub fn run(image: [u8], max_instructions: Size, options: Options = Options {}) -
         and result.crossing_cycles == result.tally.crossing_cycles(options.prices)
       :faulted(problem) => fails Fault(fault) and fault == Fault { at: end.cpu.pc, problem }
       :running => fails StillRunning
+      :returned => false
     }
   }
 

@@ -30,7 +30,7 @@ pub fn run_blocks(edit cpu: Cpu, edit cache: BlockCache, limit: Size) -> Flow fa
       fail Fault { at: cpu.pc, problem }
     }
 
-    if flow is :halted { return flow }
+    if flow is :halted | :returned { return flow }
     left -= count
   }
 
@@ -150,5 +150,9 @@ inline fn execute_current(edit cpu: Cpu, op: Op) -> Flow {
 }
 
 pub spec fn status_after(flow: Flow) -> Status {
-  if flow is :halted { :halted } else { :running }
+  match flow {
+    :halted => :halted
+    :returned => :returned
+    :onward | :refetch | :elsewhere => :running
+  }
 }

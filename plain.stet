@@ -6,7 +6,7 @@ import ./core/isa { Isa }
 import ./core/tally { Tally, count_instructions }
 import ./sets/decoder { decode }
 
-pub type Status = running | halted | faulted(Problem)
+pub type Status = running | halted | returned | faulted(Problem)
 
 // The tally is held beside the processor, in numbers that can't overflow.
 pub spec data State { cpu: Cpu, status: Status, counts: Counts }
@@ -71,7 +71,7 @@ pub fn after_instruction(take cpu: Cpu) -> (Cpu, Status) {
 
   if flow is :halted { return (cpu, :halted) }
   count_instructions(edit cpu.tally, isa, 1)
-  (cpu, :running)
+  (cpu, if flow is :returned { :returned } else { :running })
 }
 
 pub spec data Counts { byte: SetCounts, word: SetCounts, flag_translations: Int }

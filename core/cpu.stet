@@ -10,6 +10,10 @@ import ./op { Op }
 import ./registers { Register, Registers, can_name }
 import ./tally { Cause, Tally, count_crossing }
 
+// The return address of the host's calls. As word code it's misaligned, so no instruction can be
+// there, and no instruction's call can push it.
+pub const host_return: u32 = 0xffff_ffff
+
 // `pc` holds the current instruction set too, so assigning it is all that a crossing has to do.
 pub data Cpu {
   registers: Registers,
@@ -18,11 +22,12 @@ pub data Cpu {
   memory: Memory,
   interrupts: Interrupts = Interrupts.new(),
   tally: Tally = tally.empty(),
+  is_in_host_call: Bool = false,
 }
 
 // What comes after an instruction. `refetch` is the next address too, but the code there may have
-// changed, or an interrupt may be due first.
-pub type Flow = onward | refetch | elsewhere | halted
+// changed, or an interrupt may be due first. `returned` is to the host.
+pub type Flow = onward | refetch | elsewhere | halted | returned
 
 // The stack starts at the end of memory, and grows down.
 pub fn Cpu.new(take memory: Memory, entry: Target) -> Cpu {
@@ -108,7 +113,11 @@ pub inline fn Cpu.execute(edit self, op: Op) -> Flow {
       return :elsewhere
     }
     :return_from_call => {
-      @go_to(Target.from_bits(@pop()), :return_from_call)
+      target = @pop()
+
+      // The host belongs to neither set, so this is no crossing.
+      if target == host_return and @is_in_host_call { return :returned }
+      @go_to(Target.from_bits(target), :return_from_call)
       return :elsewhere
     }
     :raise_interrupt => {

@@ -28,3 +28,15 @@ test "a call with no room on the stack changes nothing" {
   )
   expect cpu == before
 }
+
+test "a return only reaches the host during the host's call, and then it's no crossing" {
+  var cpu = cpu_in(each(Isa.all))
+  cpu.is_in_host_call = each(false, true)
+  cpu.push(host_return)
+  flow = cpu.execute(Op { action: :return_from_call, next: 44 })
+  if cpu.is_in_host_call {
+    expect flow == :returned and cpu.tally == tally.empty()
+  } else {
+    expect flow == :elsewhere and cpu.pc.bits() == host_return
+  }
+}
