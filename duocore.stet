@@ -2,7 +2,7 @@
 
 pub module
 
-// No image and no source may crash or hang its host.
+// No image, source or routine may crash or hang its host.
 must only panic explicitly
 must terminate
 
@@ -18,7 +18,7 @@ import ./core/flags
 import ./core/header
 import ./core/isa
 import ./core/memory
-import ./core/registers
+import ./core/registers { argument_registers }
 import ./core/tally
 import ./machine { default_memory_size, plain_state }
 import ./plain
@@ -26,6 +26,8 @@ import ./plain
 pub type Machine = machine.Machine
 pub type Stop = machine.Stop
 pub type BadImage = machine.BadImage
+pub type BadCall = machine.BadCall
+pub type Report = machine.Report
 pub type MemorySize = memory.MemorySize
 pub type Isa = isa.Isa
 pub type Target = isa.Target
@@ -57,12 +59,6 @@ pub data Options {
   prices: Prices = Prices {},
 }
 
-pub data Report {
-  results: [u32; 4],  // r0 to r3, as they were at the halt.
-  tally: Tally,
-  crossing_cycles: i128,
-}
-
 pub data StillRunning { max_instructions: Size }
 
 pub StillRunning is Shown {
@@ -71,9 +67,7 @@ pub StillRunning is Shown {
   }
 }
 
-const argument_registers: [Register; 4] = [:r0, :r1, :r2, :r3]
-
-// Runs an image until it halts. To raise interrupts or look at memory, use a Machine.
+// Runs an image until it halts. To call routines, raise interrupts or see memory, use a Machine.
 pub fn run(image: [u8], max_instructions: Size, options: Options = Options {}) -> Report
     fails BadImage | Fault | StillRunning {
   claim never panics except [tally.increase]
@@ -96,13 +90,7 @@ pub fn run(image: [u8], max_instructions: Size, options: Options = Options {}) -
 
   var processor = load(image, options)
   if processor.run(max_instructions) is :paused { fail StillRunning { max_instructions } }
-  var results = [u32(0); 4]
-  for index, register in argument_registers { results[index] = processor.register(register) }
-  Report {
-    results,
-    tally: processor.tally(),
-    crossing_cycles: processor.tally().crossing_cycles(options.prices),
-  }
+  machine.report_of(processor, options.prices)
 }
 
 fn load(image: [u8], options: Options) -> Machine fails BadImage {

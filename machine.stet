@@ -3,10 +3,11 @@ import ./core/cpu { Cpu }
 import ./core/fault { Fault, Problem }
 import ./core/flags { Flags }
 import ./core/header { Line, entry_address, header_size }
+import ./core/host_call
 import ./core/isa { Isa, Target }
 import ./core/memory { Memory, MemorySize }
-import ./core/registers { Register, can_name }
-import ./core/tally { Tally }
+import ./core/registers { Register, argument_registers, can_name }
+import ./core/tally { Prices, Tally }
 import ./feed { run_blocks }
 import ./plain { State, state_of }
 import ./runs
@@ -27,6 +28,24 @@ pub BadImage is Shown {
 }
 
 pub type Stop = halted | paused
+
+pub data Report {
+  results: [u32; 4],  // r0 to r3, as they were at the halt or the return.
+  tally: Tally,
+  crossing_cycles: i128,
+}
+
+// A call that didn't fault, but didn't return either.
+pub type BadCall = halted(at: Target) | not_returned(max_instructions: Size)
+
+pub BadCall is Shown {
+  fn text(self) -> Text {
+    match self {
+      :halted(at) => "{at}: the routine halted instead of returning"
+      :not_returned(limit) => "the routine didn't return within max_instructions ({limit})"
+    }
+  }
+}
 
 pub type Machine { cpu: Cpu, cache: BlockCache = BlockCache.new() }
   claim @cache.agrees_with(@cpu.memory)
@@ -114,6 +133,43 @@ spec fn crossing_balance(machine: Machine) -> Int {
   machine.tally().crossings_into(:word)
     - machine.tally().crossings_into(:byte)
     - Int(machine.pc().isa is :word)
+}
+
+// Calls the routine at `target`, such as an export's value, with the arguments in r0 to r3. However
+// the call ends, the program is put back where it stood. Memory and the tally keep the call's work.
+pub fn Machine.call(
+  edit self,
+  target: u32,
+  max_instructions: Size,
+  arguments: [u32; 4] = [0; 4],
+  prices: Prices = Prices {},
+) -> Report fails Fault | BadCall {
+  routine = Target.from_bits(target)
+  program = host_call.start(edit @cpu, routine, arguments) catch problem {
+    fail Fault { at: routine, problem }
+  }
+
+  flow = run_blocks(edit @cpu, edit @cache, max_instructions) catch fault {
+    host_call.finish(edit @cpu, program)
+    fail fault
+  }
+
+  (report, stopped_at) = (Report.new(@cpu, prices), @cpu.pc)
+  host_call.finish(edit @cpu, program)
+  match flow {
+    :returned => report
+    :halted => fail BadCall.halted(stopped_at)
+    else => fail BadCall.not_returned(max_instructions)
+  }
+}
+
+// Reports on all that a machine has run.
+pub fn report_of(machine: Machine, prices: Prices) -> Report { Report.new(machine.cpu, prices) }
+
+fn Report.new(cpu: Cpu, prices: Prices) -> Report {
+  var results = [u32(0); 4]
+  for index, register in argument_registers { results[index] = cpu.registers.get(register) }
+  Report { results, tally: cpu.tally, crossing_cycles: cpu.tally.crossing_cycles(prices) }
 }
 
 // Raises an interrupt, as a device would. It stays pending until the program can take it.

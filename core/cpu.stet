@@ -181,7 +181,7 @@ inline fn Cpu.keep(edit self, op: Op, outcome: Outcome) {
   if op.sets_flags { @flags = outcome.flags }
 }
 
-inline fn Cpu.push(edit self, value: u32) {
+pub inline fn Cpu.push(edit self, value: u32) {
   top = @registers.get(:sp) -% 4
   @memory.store(top, value.le_bytes())
   @registers.set(:sp, top)

@@ -71,6 +71,13 @@ pub fn Registers.set(edit self, register: Register, value: u32) {
   @values[Int(register)] = value
 }
 
+// These take the host's arguments, and hold its results.
+pub const argument_registers: [Register; 4] = [:r0, :r1, :r2, :r3]
+
+pub fn Registers.set_arguments(edit self, arguments: [u32; 4]) {
+  for index, register in argument_registers { @set(register, arguments[index]) }
+}
+
 pub fn Registers.get_lane(self, register: Register, lane: Lane) -> u8 {
   match lane {
     :low => u8.wrap(@get(register))

@@ -49,7 +49,7 @@ pub fn Tally.crossing_cycles(self, prices: Prices = Prices {}) -> i128 {
     + i128(@flag_translations) * prices.flag_translation
 }
 
-// These two aren't methods, so that the package's users don't get them with the type.
+// These three aren't methods, so that the package's users don't get them with the type.
 pub fn count_instructions(edit tally: Tally, isa: Isa, count: Size) {
   increase(edit tally.instruction_counts[Int(isa)], count)
 }
@@ -63,7 +63,18 @@ pub fn count_crossing(edit tally: Tally, into: Isa, cause: Cause, flags: Flags) 
   }
 }
 
+pub fn add(edit tally: Tally, other: Tally) {
+  for isa in 0..Isa.all.size {
+    increase(edit tally.instruction_counts[isa], other.instruction_counts[isa])
+    for cause in 0..cause_count {
+      increase(edit tally.crossing_counts[isa][cause], other.crossing_counts[isa][cause])
+    }
+  }
+
+  increase(edit tally.flag_translations, other.flag_translations)
+}
+
 // This is the package's only panic. It would take centuries of running to reach it.
-pub inline fn increase(edit count: Int, amount: Size) {
+pub inline fn increase(edit count: Int, amount: Int) {
   count = count.checked_add(amount) else panic("a count has reached 2^63")
 }

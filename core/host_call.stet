@@ -1,0 +1,30 @@
+// Sets the program aside while the host calls a routine, and puts it back afterwards.
+import ./cpu { Cpu, host_return }
+import ./fault { Problem }
+import ./flags { Flags }
+import ./isa { Target }
+import ./registers { Registers }
+import ./tally { Tally }
+
+// What the program had when the call began.
+pub type Suspended { registers: Registers, flags: Flags, pc: Target, tally: Tally }
+
+// Leaves the core at the routine's start, with a tally for this call alone. The host belongs to
+// neither set, so neither this nor `finish` is a crossing.
+pub fn start(edit cpu: Cpu, target: Target, arguments: [u32; 4]) -> Suspended fails Problem {
+  program = Suspended { registers: cpu.registers, flags: cpu.flags, pc: cpu.pc, tally: cpu.tally }
+  cpu.push(host_return)
+  cpu.registers.set_arguments(arguments)
+  cpu.pc = target
+  cpu.tally = tally.empty()
+  cpu.is_in_host_call = true
+  program
+}
+
+pub fn finish(edit cpu: Cpu, take program: Suspended) {
+  cpu.registers = program.registers
+  cpu.flags = program.flags
+  cpu.pc = program.pc
+  tally.add(edit cpu.tally, program.tally)
+  cpu.is_in_host_call = false
+}
