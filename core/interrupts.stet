@@ -62,3 +62,13 @@ pub fn Interrupts.exit(edit self) -> Frame? {
   @is_enabled = true  // They were enabled in the code that was interrupted.
   frame
 }
+
+// Goes back to the handlers that were running `earlier`, and to whether interrupts were enabled.
+pub fn Interrupts.restore(edit self, take earlier: Interrupts) {
+  self = Interrupts { ..earlier, pending: @pending }
+}
+
+// Drops a line, unless it was already pending `earlier`.
+pub fn Interrupts.drop_if_new(edit self, line: Line, earlier: Interrupts) {
+  @pending &= earlier.pending | ~(u8(1) << line)
+}

@@ -164,3 +164,83 @@ test "a routine sees the machine's registers and flags, before, during and after
     expect machine.run(9) == :halted and machine.register(:r4) == u32.wrap(-6)
   }
 }
+
+// Line 2's handler counts its runs, in the word at 200.
+const counter =
+  ".vector 2, tick / .isa byte / tick: mov x, 200 / ld y, [x] / add y, 1 / st y, [x] / iret"
+
+fn Host.ticks(self) -> u32 { @machine.memory().load_le32(200) }
+
+test "a pending interrupt is taken once, by the call or else by the program" {
+  var host = Host("f: ret / {counter}")
+  host.machine.raise(2)
+  if each(false, true) {
+    expect host.machine.call(host.f, 0) fails :not_returned(0)
+    expect host.ticks() == 0
+  } else {
+    expect host.machine.call(host.f, 6).crossing_cycles == 5 and host.ticks() == 1
+  }
+
+  host.expect_to_run_on()
+  expect host.ticks() == 1
+}
+
+test "a routine can't leave interrupts disabled, and a line that it raised stays pending" {
+  var host = Host("f: mask / swi 2 / last: {each("ret", "halt", "rfe", "b last")} / {counter}")
+  _ = host.machine.call(host.f, 9) catch _ {}
+  expect host.ticks() == 0
+  host.expect_to_run_on()
+  expect host.ticks() == 1
+}
+
+test "a routine can't leave interrupts enabled" {
+  var machine = helpers.load(".entry main\n.isa byte\nei\nret\nmain: di\nint 1\nhlt")
+  expect machine.run(1) == :paused
+  expect machine.call(36, 2) succeeds
+  expect machine.run(9) == :halted
+}
+
+test "a call that ends inside a handler doesn't block that line" {
+  var host = Host("f: swi 2 / .vector 2, stuck / stuck: {each("ret", "halt", "bx sp", "b stuck")}")
+  _ = host.machine.call(host.f, 9) catch _ {}
+  host.expect_to_run_on()
+  host.machine.write(60, u32(0x1000_0000).le_bytes())  // The handler is now a `halt`.
+  host.machine.raise(2)
+  expect host.machine.run(1) == :halted and host.machine.pc().address == 60
+}
+
+test "a handler still exits to its own place and flags, though a routine has exited from it" {
+  var machine = helpers.load("""
+    .entry main
+    .vector 3, handler
+    .isa byte
+      iret
+    main: cmp a, 1
+      int 3
+      hlt
+    .isa word
+    handler: adds r4, r4, 1
+      rfe
+    """)
+
+  expect machine.run(2) == :paused
+  (pc, flags) = (machine.pc(), machine.flags())
+  expect machine.run(1) == :paused
+  expect machine.call(36, 9) fails BadCall(bad) and bad == :halted(pc)
+  expect machine.run(1) == :paused and machine.pc() == pc and machine.flags() == flags
+}
+
+test "a line with no handler doesn't outlast the call that raised it" {
+  var host = Host("f: swi 5 / ret"), masked = Host("f: mask / swi 5 / ret")
+  expect host.machine.call(host.f, 9) fails Fault { problem: :no_handler(5), .. }
+  host.expect_to_run_on()
+  expect masked.machine.call(masked.f, 9) succeeds
+  masked.expect_to_run_on()
+}
+
+test "a line with no handler stays pending if it was before the call" {
+  var host = Host(adder)
+  host.machine.raise(5)
+  expect host.machine.call(host.f, 9) fails Fault { problem: :no_handler(5), .. }
+  expect host.machine.run(9) fails Fault { problem: :no_handler(5), .. }
+}
