@@ -25,9 +25,11 @@ pub data Model {
   instructions: [Int; 2] = [0; 2],
   crossings: [[Int; 5]; 2] = [[0; 5]; 2],
   translations: Int = 0,
+  is_host_waiting: Bool = false,
 }
 
 const top: u32 = 0x8000_0000
+const host: u32 = 0xffff_ffff
 
 pub fn Model.is_word(self) -> Bool { @pc >= top }
 
@@ -45,6 +47,28 @@ pub fn Model.step(edit self) -> Bool {
   is_running = if is_word { @word_step() } else { @byte_step() }
   @instructions[Int(is_word)] += Int(is_running)
   is_running
+}
+
+// The host's call runs on a second processor, so the first has nothing to restore.
+pub fn Model.callee(self, target: u32, arguments: [u32; 4]) -> Model {
+  var callee = Model { ..self, is_host_waiting: true }
+  _ = callee.call(target, host)
+  callee.byte_registers[..4].copy_from(arguments)
+  callee.word_registers[..4].copy_from(arguments)
+  Model { ..callee, instructions: [0; 2], crossings: [[0; 5]; 2], translations: 0 }
+}
+
+pub fn Model.keep_work_of(edit self, callee: Model) {
+  @memory = callee.memory
+  for line, is_pending in callee.pending {
+    @pending[line] = is_pending and (@pending[line] or @load(u32(4 + 4 * line), 4) != 0)
+  }
+
+  @translations += callee.translations
+  for set in 0..2 {
+    @instructions[set] += callee.instructions[set]
+    for cause in 0..5 { @crossings[set][cause] += callee.crossings[set][cause] }
+  }
 }
 
 fn Model.byte_step(edit self) -> Bool {
@@ -68,7 +92,7 @@ fn Model.byte_step(edit self) -> Bool {
   match opcode {
     0x01 => return false
     0x02 => {}
-    0x03 => return @went(@pop(), :return_from_call)
+    0x03 => return @ret()
     0x04 => return @call(constant, next)
     0x05 => @pending[second] = true
     0x06 => return @exit()
@@ -113,7 +137,7 @@ fn Model.word_step(edit self) -> Bool {
   match opcode {
     0x10 => return false
     0x11 => {}
-    0x12 => return @went(@pop(), :return_from_call)
+    0x12 => return @ret()
     0x13 => return @exit()
     0x14 | 0x15 => @is_enabled = opcode == 0x15
     0x16 => @pending[word % 8] = true
@@ -207,7 +231,7 @@ fn Model.go(edit self, target: u32, cause: Cause) {
   @pc = target
 }
 
-// These three finish an instruction that branches, and so return true.
+// These four finish an instruction that branches, and so return true.
 fn Model.went(edit self, target: u32, cause: Cause) -> Bool {
   @go(target, cause)
   true
@@ -216,6 +240,16 @@ fn Model.went(edit self, target: u32, cause: Cause) -> Bool {
 fn Model.call(edit self, target: u32, next: u32) -> Bool {
   @push(next)
   @went(target, :call)
+}
+
+fn Model.ret(edit self) -> Bool {
+  target = @pop()
+  if @is_host_waiting and target == host {
+    @is_host_waiting = false
+    return true
+  }
+
+  @went(target, :return_from_call)
 }
 
 fn Model.exit(edit self) -> Bool {

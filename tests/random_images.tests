@@ -1,5 +1,5 @@
 // Runs random images on the package and on the model, and compares all that can be seen.
-import duocore { Cause, Isa, Machine, Register }
+import duocore { BadCall, Cause, Fault, Isa, Machine, Register, Tally, Target }
 import random { Rng }
 import ../sets/block_cache { recent_size }
 import ./model { Model, Status }
@@ -142,6 +142,11 @@ fn Pair.refill_registers(edit self, edit rng: Rng) {
 
 const byte_view: [Register; 8] = [:r0, :r1, :r2, :r3, :x, :y, :z, :sp]
 
+fn Pair.raise(edit self, line: Int) {
+  @machine.raise(line)
+  @plain.pending[line] = true
+}
+
 // Returns whether the program can go on.
 fn Pair.run(edit self, count: Size) -> Bool {
   ending = "{@machine.run(count)}" catch fault {
@@ -154,17 +159,43 @@ fn Pair.run(edit self, count: Size) -> Bool {
   ending == "paused"
 }
 
+fn Pair.call(edit self, target: u32, count: Size, arguments: [u32; 4]) {
+  var callee = @plain.callee(target, arguments) catch problem {
+    expect @machine.call(target, count, arguments) fails Fault(fault)
+      and fault == Fault { at: Target.from_bits(target), problem }
+    return
+  }
+
+  ending = run_model(edit callee, count)
+  @plain.keep_work_of(callee)
+  report = @machine.call(target, count, arguments) catch failure {
+    expect match failure {
+      Fault(fault) => ending == "{fault.problem}" and fault.at.bits() == callee.pc
+      BadCall(:halted(at)) => ending == "halted" and at.bits() == callee.pc
+      BadCall(:not_returned(limit)) => ending == "paused" and limit == count
+    }
+
+    return
+  }
+
+  results = if callee.is_word() { callee.word_registers[..4] } else { callee.byte_registers[..4] }
+  expect ending == "returned" and report.results[..] == results
+  expect_same_counts(report.tally, callee)
+}
+
 fn run_model(edit plain: Model, count: Size) -> Text {
+  is_call = plain.is_host_waiting
   for _ in 0..count {
     is_running = plain.step() catch problem { return "{problem}" }
     if not is_running { return "halted" }
+    if is_call and not plain.is_host_waiting { return "returned" }
   }
 
   "paused"
 }
 
 fn Pair.expect_same(self) {
-  (flags, tally) = (@machine.flags(), @machine.tally())
+  flags = @machine.flags()
   expect @machine.pc().bits() == @plain.pc and @machine.memory() == @plain.memory
   expect @plain.status == Status {
     z: flags.zero,
@@ -183,10 +214,14 @@ fn Pair.expect_same(self) {
     expect @machine.register(register) == expected
   }
 
-  expect tally.flag_translations == @plain.translations
+  expect_same_counts(@machine.tally(), @plain)
+}
+
+fn expect_same_counts(tally: Tally, plain: Model) {
+  expect tally.flag_translations == plain.translations
   for index, isa in Isa.all {
-    expect tally.instructions(isa) == @plain.instructions[index]
-    expect Cause.all.map(cause => tally.crossings(isa, cause)) == @plain.crossings[index]
+    expect tally.instructions(isa) == plain.instructions[index]
+    expect Cause.all.map(cause => tally.crossings(isa, cause)) == plain.crossings[index]
   }
 }
 
@@ -202,12 +237,7 @@ fn compare_runs(seed: u64, gap: Size) {
     var pair = Pair(any_image(edit rng, gap), gap)
     pair.refill_registers(edit rng)
     for _ in 0..40 {
-      if rng.chance(0.2) {
-        line = rng.below(8)
-        pair.machine.raise(line)
-        pair.plain.pending[line] = true
-      }
-
+      if rng.chance(0.2) { pair.raise(rng.below(8)) }
       if pair.run(rng.below(if rng.chance(0.3) { 60 } else { 4 })) { continue }
 
       // To get past a halt or a fault, the host overwrites that instruction with a jump.
@@ -216,6 +246,30 @@ fn compare_runs(seed: u64, gap: Size) {
       pair.machine.write(at.address, patch) catch _ { break }
       pair.plain.memory[at.address..patch.size + at.address].copy_from(patch)
       pair.refill_registers(edit rng)
+    }
+  }
+}
+
+test "the host's calls end as they do on the model, and so do the runs between them" (seed: u64) {
+  gap = 0
+  var rng = random.new(seed)
+  for _ in 0..20 {
+    // Most stretches get an early `ret`, or few calls would return.
+    var image = any_image(edit rng, gap)
+    for stretch in 0..stretch_count {
+      at = code_start + stretch * stretch_size + 4 * rng.below(6)
+      if stretch % 2 == 1 { image[at + 3] = 0x12 } else { image.store_le32(at, 0x0303_0303) }
+    }
+
+    var pair = Pair(image, gap)
+    for round in 0..30 {
+      if round % 5 == 0 { pair.refill_registers(edit rng) }
+      if rng.chance(0.2) { pair.raise(rng.below(8)) }
+      var arguments = [u32(0); 4]
+      for edit argument in arguments { argument = any_value(edit rng, gap) }
+      pair.call(any_target(edit rng, gap), rng.below(20), arguments)
+      pair.expect_same()
+      _ = pair.run(rng.below(4))
     }
   }
 }
