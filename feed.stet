@@ -146,7 +146,10 @@ inline fn execute_current(edit cpu: Cpu, op: Op) -> Flow {
 
   claim if fails problem { stepped == state_of(cpu, :faulted(problem)) }
 
-  cpu.execute(op)
+  flow = cpu.execute(op)
+  prove stepped.status == status_after(flow)
+  prove stepped.cpu == plain.bare(cpu)
+  flow
 }
 
 pub spec fn status_after(flow: Flow) -> Status {

@@ -3,7 +3,7 @@ import ./core/cpu { Cpu }
 import ./core/fault { Fault, Problem }
 import ./core/flags { Flags }
 import ./core/header { Line, entry_address, header_size }
-import ./core/host_call
+import ./core/host_call { keeps_pending_lines }
 import ./core/isa { Isa, Target }
 import ./core/memory { Memory, MemorySize }
 import ./core/registers { Register, argument_registers, can_name }
@@ -49,6 +49,7 @@ pub BadCall is Shown {
 
 pub type Machine { cpu: Cpu, cache: BlockCache = BlockCache.new() }
   claim @cache.agrees_with(@cpu.memory)
+  claim not @cpu.is_in_host_call
 
 pub spec fn plain_state(machine: Machine) -> State { state_of(machine.cpu, :running) }
 
@@ -144,11 +145,54 @@ pub fn Machine.call(
   arguments: [u32; 4] = [0; 4],
   prices: Prices = Prices {},
 ) -> Report fails Fault | BadCall {
+  spec before = old @cpu
+  spec counted = plain.counts_of(before.tally)
+
+  claim never panics except [tally.increase]
+  claim terminates
+
+  // It ends just as that many plain steps of the routine would, and keeps their work.
+  claim if plain.at_routine(before, target, arguments) is some(start) {
+    end = plain.run(state_of(start, :running), max_instructions)
+    @memory() == end.cpu.memory.bytes
+      and plain.counts_of(@tally()) == counted.plus(end.counts)
+      and keeps_pending_lines(before.interrupts, end.cpu, @cpu.interrupts)
+      and match end.status {
+        :returned => succeeds and is_report_of(result, end, prices)
+        :faulted(problem) => fails Fault(fault) and fault == Fault { at: end.cpu.pc, problem }
+        :halted => fails BadCall(bad) and bad == :halted(end.cpu.pc)
+        :running => fails BadCall(bad) and bad == :not_returned(max_instructions)
+      }
+  } else {
+    identical(self, old self)
+      and fails Fault(fault)
+      and fault.at.bits() == target
+      and fault.problem is :outside_memory(_)
+  }
+
+  // However it ends, the program has all that it needs to run on.
+  claim @pc() == before.pc and @cpu.registers == before.registers and @flags() == before.flags
+  claim @cpu.interrupts.frames == before.interrupts.frames
+  claim @cpu.interrupts.is_enabled == before.interrupts.is_enabled
+  claim every line: Line {
+    if @cpu.interrupts.is_pending(line) and not before.interrupts.is_pending(line) {
+      @memory().le32(4 + 4 * line) != 0
+    }
+  }
+
+  // The report's tally is what the machine's gained, and no call overruns its limit.
+  claim if succeeds {
+    plain.counts_of(@tally()) == counted.plus(plain.counts_of(result.tally))
+  }
+
+  claim instruction_count(self) - instruction_count(old self) <= max_instructions
+
   routine = Target.from_bits(target)
   program = host_call.start(edit @cpu, routine, arguments) catch problem {
     fail Fault { at: routine, problem }
   }
 
+  proof runs.a_run_keeps_the_rules(state_of(@cpu, :running), max_instructions)
   flow = run_blocks(edit @cpu, edit @cache, max_instructions) catch fault {
     host_call.finish(edit @cpu, program)
     fail fault
@@ -161,6 +205,14 @@ pub fn Machine.call(
     :halted => fail BadCall.halted(stopped_at)
     else => fail BadCall.not_returned(max_instructions)
   }
+}
+
+spec fn is_report_of(report: Report, end: State, prices: Prices) -> Bool {
+  plain.counts_of(report.tally) == end.counts
+    and report.crossing_cycles == report.tally.crossing_cycles(prices)
+    and every index, register in [Register.r0, :r1, :r2, :r3] {
+      report.results[index] == end.cpu.registers.get(register)
+    }
 }
 
 // Reports on all that a machine has run.

@@ -1,8 +1,9 @@
 // What a run has to do: take one step at a time, with no cache and no blocks. This file is only
-// here for the claim on Machine.run, so keep it apart from the loop that it judges.
+// here for the claims on Machine.run and Machine.call, so keep it apart from the code that it
+// judges.
 import ./core/cpu { Cpu }
 import ./core/fault { Problem }
-import ./core/isa { Isa }
+import ./core/isa { Isa, Target }
 import ./core/tally { Tally, count_instructions }
 import ./sets/decoder { decode }
 
@@ -74,6 +75,21 @@ pub fn after_instruction(take cpu: Cpu) -> (Cpu, Status) {
   (cpu, if flow is :returned { :returned } else { :running })
 }
 
+// Where the host's call starts, if the stack has room for its return address.
+pub fn at_routine(take cpu: Cpu, target: u32, arguments: [u32; 4]) -> Cpu? {
+  claim never panics
+  claim terminates
+
+  top = try u32.of(Int(cpu.registers.get(:sp)) - 4)
+  cpu.memory.store(top, [0xff; 4]) catch _ { return none }
+  cpu.registers.set(:sp, top)
+  cpu.registers.set(:r0, arguments[0])
+  cpu.registers.set(:r1, arguments[1])
+  cpu.registers.set(:r2, arguments[2])
+  cpu.registers.set(:r3, arguments[3])
+  Cpu { ..cpu, pc: Target.from_bits(target), tally: tally.empty(), is_in_host_call: true }
+}
+
 pub spec data Counts { byte: SetCounts, word: SetCounts, flag_translations: Int }
 
 // A set's instructions, and the crossings into it by their cause.
@@ -113,7 +129,7 @@ pub spec fn instructions(isa: Isa, count: Int) -> Counts {
   }
 }
 
-spec fn Counts.plus(self, other: Counts) -> Counts {
+pub spec fn Counts.plus(self, other: Counts) -> Counts {
   Counts {
     byte: @byte.plus(other.byte),
     word: @word.plus(other.word),

@@ -1,7 +1,7 @@
 // The rules that take several calls to state. This file is only here for its proofs.
 import ./assembler/module { Module }
 import ./core/alu
-import ./core/cpu { Cpu }
+import ./core/cpu { Cpu, Flow }
 import ./core/fault { Problem }
 import ./core/flags { saved_flags_come_back_whole }
 import ./core/header { Line }
@@ -166,12 +166,18 @@ pub proof fn a_branch_is_decoded_with_its_target(state: Cpu, op: Op) {
     == if op.action is :jump | :call { some(Int(operand(state, op))) } else { none }
 }
 
-// A call, or a jump that's taken, arrives at that target. A return goes to the one that it pops.
-// Apart from an exit and a halt, all else goes on to the next instruction, in the same set.
-pub fn control_arrives_at_its_target(edit state: Cpu, op: Op) {
+// A call, or a jump that's taken, arrives at that target. A return goes to the one that it pops,
+// which may be the host's. Apart from an exit and a halt, all else goes on to the next instruction,
+// in the same set.
+pub fn control_arrives_at_its_target(edit state: Cpu, op: Op) -> Flow {
   spec before = old state
+  spec is_to_host = op.action is :return_from_call
+    and before.is_in_host_call
+    and top_of_stack(before) == 0xffff_ffff
 
-  claim if succeeds {
+  claim is_to_host == (succeeds and result is :returned)
+  claim if is_to_host { state.tally == before.tally }
+  claim if succeeds and not is_to_host {
     match op.action {
       :call => is_at(state.pc, operand(before, op))
       :jump if before.flags.meet(op.condition, before.pc.isa) =>
@@ -183,7 +189,7 @@ pub fn control_arrives_at_its_target(edit state: Cpu, op: Op) {
     }
   }
 
-  _ = state.execute(op)
+  state.execute(op)
 }
 
 // The byte decoder says the same in its own claims. Here it doesn't slow the run loop's proofs.

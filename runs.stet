@@ -1,4 +1,4 @@
-// The rules that hold over any number of plain steps, and so over any call of Machine.run.
+// The rules that hold over any number of plain steps, and so over any run and any host's call.
 import ./core/registers { Register, can_name }
 import ./plain { SetCounts, State, after_due_interrupt, after_instruction, bare, run, step }
 
@@ -28,9 +28,14 @@ spec fn crossings(into: SetCounts) -> Int {
   into.jumps + into.calls + into.returns + into.interrupts + into.exits
 }
 
-// A machine that has stopped is still at what stopped it, so another step would change nothing.
+// A machine that halted or faulted is still at what stopped it, so another step changes nothing.
 spec fn stays_stopped(state: State) -> Bool {
-  state.status is :running or step(State { ..state, status: :running }) == state
+  state.status is :running | :returned or step(State { ..state, status: :running }) == state
+}
+
+spec fn only_returns_if_called(before: State, after: State) -> Bool {
+  after.cpu.is_in_host_call == before.cpu.is_in_host_call
+    and (after.status is not :returned or before.cpu.is_in_host_call)
 }
 
 pub proof fn a_run_keeps_the_rules(start: State, steps: Int) {
@@ -41,8 +46,14 @@ pub proof fn a_run_keeps_the_rules(start: State, steps: Int) {
   spec completed = instruction_count(end) - instruction_count(start)
 
   claim keeps_idle_registers(start, end)
+  claim only_returns_if_called(start, end)
   claim crossing_balance(end) == crossing_balance(start)
-  claim if end.status is :running { completed == steps } else { completed < steps }
+  claim match end.status {
+    :running => completed == steps
+    :returned => completed <= steps
+    :halted | :faulted(_) => completed < steps
+  }
+
   claim stays_stopped(end)
 
   if steps > 0 {
@@ -58,8 +69,9 @@ proof fn a_step_keeps_the_rules(start: State) {
 
   claim end.cpu == bare(end.cpu)
   claim keeps_idle_registers(start, end)
+  claim only_returns_if_called(start, end)
   claim crossing_balance(end) == crossing_balance(start)
-  claim instruction_count(end) - instruction_count(start) == Int(end.status is :running)
+  claim instruction_count(end) - instruction_count(start) == Int(end.status is :running | :returned)
   claim stays_stopped(end)
 
   ready = start.followed_by(after_due_interrupt(start.cpu))
@@ -76,6 +88,7 @@ proof fn an_interrupt_keeps_the_rules(start: State) {
   spec end = start.followed_by(after_due_interrupt(start.cpu))
 
   claim end.cpu == bare(end.cpu) and end.cpu.registers == start.cpu.registers
+  claim only_returns_if_called(start, end) and end.status is not :returned
   claim crossing_balance(end) == crossing_balance(start)
   claim end.counts.byte.instructions == start.counts.byte.instructions
   claim end.counts.word.instructions == start.counts.word.instructions
@@ -93,7 +106,8 @@ proof fn an_instruction_keeps_the_rules(start: State) {
 
   claim end.cpu == bare(end.cpu)
   claim keeps_idle_registers(start, end)
+  claim only_returns_if_called(start, end)
   claim crossing_balance(end) == crossing_balance(start)
-  claim instruction_count(end) - instruction_count(start) == Int(end.status is :running)
-  claim end.status is :running or State { ..end, status: :running } == start
+  claim instruction_count(end) - instruction_count(start) == Int(end.status is :running | :returned)
+  claim end.status is :running | :returned or State { ..end, status: :running } == start
 }

@@ -64,6 +64,16 @@ pub fn count_crossing(edit tally: Tally, into: Isa, cause: Cause, flags: Flags) 
 }
 
 pub fn add(edit tally: Tally, other: Tally) {
+  spec before = old tally
+
+  claim tally.flag_translations == before.flag_translations + other.flag_translations
+  claim every isa: Isa {
+    tally.instructions(isa) == before.instructions(isa) + other.instructions(isa)
+      and every cause: Cause {
+        tally.crossings(isa, cause) == before.crossings(isa, cause) + other.crossings(isa, cause)
+      }
+  }
+
   for isa in 0..Isa.all.size {
     increase(edit tally.instruction_counts[isa], other.instruction_counts[isa])
     for cause in 0..cause_count {
