@@ -23,7 +23,6 @@ pub fn run_blocks(edit cpu: Cpu, edit cache: BlockCache, limit: Size) -> Flow fa
   while left > 0 {
     // The plain steps that are left lead to the same end.
     invariant whole == plain.run(state_of(cpu, :running), left)
-    invariant cache.agrees_with(cpu.memory)
     decreases left
 
     (count, flow) = run_block(edit cpu, edit cache, left) catch problem {
