@@ -1,5 +1,5 @@
 // Times the processor on a few kinds of code.
-import duocore { Options }
+import duocore { Machine, Options }
 
 const byte_loop = """
   .isa byte
@@ -84,6 +84,17 @@ fn time(name: Str, source: Str, passes: u32) {
   )
 }
 
+fn time_host_calls(count: Size) {
+  var machine = Machine.new(duocore.assemble(".isa word\nadd r0, r0, r1\nret")), sum: u32 = 0
+  start = Clock.monotonic()
+  for _ in 0..count {
+    sum = machine.call(machine.pc().bits(), 2, [sum, 1, 0, 0]).results[0]
+  }
+
+  nanoseconds = (Clock.monotonic() - start).float_seconds() * 1e9 / F64(sum)
+  Console.print("{"the host's calls".pad_end(20)} {nanoseconds.to_fixed(0).pad_start(5)} ns each")
+}
+
 fn main() {
   time("byte code", byte_loop, 20_000_000)
   time("word code", word_loop, 20_000_000)
@@ -91,4 +102,5 @@ fn main() {
   time("crossing interrupts", crossing_interrupts, 20_000_000)
   time("320 KB of code", sprawling(), 1000)
   time("self-modifying", self_modifying, 5_000_000)
+  time_host_calls(5_000_000)
 }

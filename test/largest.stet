@@ -1,7 +1,7 @@
 // Runs code at the very end of the largest memory, where an address is closest to the bit that
-// selects the decoder, assembles and runs a source of 300,000 lines, and links the largest image
-// and 100,000 modules.
-import duocore { Machine, Module, Options, Origin, Target }
+// selects the decoder, and has the host call a routine there. It also assembles and runs a source
+// of 300,000 lines, and links the largest image and 100,000 modules.
+import duocore { Fault, Machine, Module, Options, Origin, Target }
 
 fn check(holds: Bool, what: Str) {
   if not holds { panic("failed: {what}") }
@@ -23,6 +23,26 @@ fn call_from_the_end_of_memory() {
   }
 
   panic("it ran past the end of memory")
+}
+
+fn call_a_routine_at_the_end_of_memory() {
+  size = 0x7fff_ffff
+  var machine = Machine.new(duocore.assemble(".isa word\nret"), size)
+  (word_return, last) = (machine.pc().bits(), u32(size - 5))
+
+  // This `ret` lies just under its own return address.
+  machine.write(last, [0x03])
+  check(machine.call(last, 1 << 56).tally.instructions(:byte) == 1, "the last routine returns")
+
+  // This call pushes 0x7fff_ffff, which only differs from the host's return address in its set.
+  machine.set_register(:sp, 4096)
+  machine.write(last, concat([[0x04], word_return.le_bytes()]))
+  _ = machine.call(last, 9) catch Fault(fault) {
+    check(fault.problem == :outside_memory(u32(size)), "the inner return is outside memory")
+    return
+  }
+
+  panic("an inner return ended the host's call")
 }
 
 fn run_a_long_source() {
@@ -77,6 +97,7 @@ fn link_many_modules() {
 
 fn main() {
   call_from_the_end_of_memory()
+  call_a_routine_at_the_end_of_memory()
   run_a_long_source()
   link_the_largest_image()
   link_many_modules()
