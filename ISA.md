@@ -132,3 +132,10 @@ The host gives modules in order, each under a name, and gets an image and a map.
 | A value that doesn't fit its field | `does_not_fit(label, module, line)` |
 | A branch that can't reach its target | `out_of_reach(target, module, line)` |
 | An image that's larger than `max_image_size` | `too_large(max_image_size)` |
+
+## Calls from the host
+The host can call a target on a machine that it has loaded, before, between or after its runs. It belongs to neither set, so nothing crosses or is translated on the way from it or back to it.
+- **The start.** The return address 0xFFFFFFFF is pushed, and the four arguments go in r0 to r3. All else is as the machine has it, and interrupts are taken as usual. A stack with no room is a fault at the target, and nothing changes.
+- **The return.** The call ends when a `ret` of either set pops that address. The `ret` counts as an instruction, in the tally and against the limit. A jump to that address is a fault.
+- **Failures.** The call fails if the routine faults, halts, or hasn't returned within the limit.
+- **Afterwards.** However the call ends, the machine is back at its instruction, with its registers, its flags and its running handlers, and with interrupts enabled or not as they were. What was written to memory stays, and the tally includes the call's work. A line that's still pending stays so, unless it has no handler and wasn't pending before the call.

@@ -41,7 +41,7 @@
 - The map counts a `.space`'s bytes as placed by its line. It ignores the top bit of what it's asked about, even if that's the wrong set's.
 - A saved module keeps its private labels' names, since a refused link has to name the label that doesn't fit. No other module and no map can reach them, but whoever has the bytes can read them.
 - A saved module has no checksum. Damage that leaves a well-formed module, such as a changed opcode, isn't noticed.
-- The host belongs to neither set, so starting its call, returning to it and putting the program back are never crossings. A call that ends in the other set than it began in leaves the two directions' counts one further apart.
+- Since the host belongs to neither set, starting its call, returning to it and putting the program back are never crossings. So over many calls, the counts of crossings in the two directions can drift apart.
 - The host's return address is 0xFFFFFFFF, which no instruction's call can push. Any `ret` that pops it during the host's call ends the call, even in a handler or from another place on the stack. Going there in any other way, or outside a call, faults as misaligned word code.
 - However a call ends, the program gets back its flags, whether interrupts were enabled and the handlers that it was in, along with its place and its registers.
 - An interrupt that's taken during a call isn't taken again, even if the call ends inside its handler. What the handler did to the registers is undone with the rest.

@@ -2,7 +2,7 @@
 
 A Stet package that emulates one processor with two instruction sets. The *byte set* has byte-sized opcodes, and its carry means "borrowed". The *word set* has fixed 32-bit words, and its carry means "didn't borrow". The top bit of every branch target selects the decoder, so jumps, calls, returns and interrupts cross in either direction. Both sets work on one register file, which a crossing never copies.
 
-The package assembles, links and runs mixed images, and reports their results and what their crossings cost. [ISA.md](ISA.md) describes both sets, their assembly language and the rules of linking.
+The package assembles, links and runs mixed images, calls their routines, and reports their results and what their crossings cost. [ISA.md](ISA.md) describes both sets, their assembly language and the rules of linking and calling.
 
 ## Using it
 
@@ -37,6 +37,7 @@ That prints `8, with 7 cycles spent on crossings`. By default it costs 2 cycles 
 | `run(image, max_instructions, options)` | Runs to the halt, and returns r0 to r3, a tally and the crossings' cycles. It fails on a bad image, on a fault, or if the program doesn't halt in time |
 | `Machine.new(image, memory_size)` | Loads an image for you to drive |
 | `machine.run(max_instructions)` | Returns `:halted` or `:paused`, or fails with a fault |
+| `machine.call(target, max_instructions, arguments, prices)` | Calls a routine, and returns a report like `run`'s. The last two are optional. See [Calling a routine](#calling-a-routine) |
 | `machine.raise(line)` | Raises an interrupt |
 | `machine.register(r)`, `memory()`, `pc()`, `flags()`, `tally()` | Read the state |
 | `machine.set_register(r, value)`, `write(address, bytes)` | Change it |
@@ -97,15 +98,54 @@ That prints
 | `map.value_of(name)` | Returns an export's value, or none |
 | `map.origin_of(place)` | Returns the `module` and the `line` that placed the byte at an address or a target, or none. To trace a fault, pass `fault.at.bits()` |
 
+## Calling a routine
+A host can call a routine of either set on a loaded machine, whether or not that has run yet.
+
+```stet
+import local/duocore { Machine }
+
+const lib_source = """
+  .export sum
+  .isa word
+  sum: add r0, r0, r1
+    ret
+  """
+
+fn main() {
+  linked = duocore.link([("lib", duocore.assemble_module(lib_source))])
+  sum = linked.map.value_of("sum") else panic("lib exports it")
+  var machine = Machine.new(linked.image)
+  report = machine.call(sum, max_instructions: 1000, arguments: [3, 8, 0, 0])
+  Console.print("{report.results[0]}, from {report.tally.instructions(:word)} instructions")
+}
+```
+
+That prints `11, from 2 instructions`. The report has r0 to r3 at the return, and the tally and crossing cycles of this call alone. The host belongs to neither set, so its call and the return to it aren't crossings.
+
+| If the routine | The call fails with |
+|-|-|
+| Faults, or the stack has no room for its return address | A `Fault`, which `map.origin_of(fault.at.bits())` traces |
+| Halts | `BadCall.halted(at)` |
+| Hasn't returned within the limit | `BadCall.not_returned(max_instructions)` |
+
+However the call ends, the machine is back where it stood, with its registers and flags, and its program can run on. What the routine wrote to memory stays, and the machine's tally includes its work.
+
 ## What's proved
 **Of whole runs,** for every image and every sequence of the host's calls:
 - `Machine.run` ends exactly as a plain processor would (plain.stet), which takes any interrupt that's due, decodes the bytes that are in memory now and executes them, one instruction at a time. That covers the registers, flags, memory, pending interrupts, tally and any fault. So the cache never shows, and the rules for single instructions below hold at every step of a run.
 - `run` returns that processor's r0 to r3 and its tally, priced as the caller asked, or else its fault or `StillRunning`. It refuses an image only if it's shorter than a header or larger than memory.
 - A register only changes during a run if a set that can name it completes an instruction.
-- A pause comes after exactly `max_instructions`, by the tally. The crossings in the two directions stay in step with the set that's running.
+- A pause comes after exactly `max_instructions`, by the tally. During a run, the crossings in the two directions stay in step with the set that's running.
 - `Machine.new` starts with the image, the entry, the registers, the flags and the state of interrupts that ISA.md gives. `write` stores all of its bytes or none. `raise` and `set_register` change just what they name.
 - No image and no source can make `run`, `Machine.run` or `assemble` panic or loop forever, unless a count in the tally reaches 2^63. That's checked at run time, and is the package's only panic.
 - `assemble` never makes an image that's larger than `max_image_size`.
+
+**Of calling a routine,** for every machine, target, limit and arguments:
+- `Machine.call` ends exactly as the plain processor would, started at the target with the arguments and a pushed return address. It returns that processor's r0 to r3 and its tally, priced as the caller asked, or else its fault, its halt or `not_returned`. The machine keeps that processor's memory and gains its tally. A stack with no room is a fault at the target, and nothing changes.
+- A report's tally is exactly what the machine's tally gained, and no call completes more than `max_instructions`.
+- However a call ends, the machine has the instruction, registers, flags and running handlers that it had, and interrupts are enabled just if they were. A line that the routine left pending stays so, unless it has no handler and wasn't pending before.
+- A routine returns to the host just when a `ret` pops the host's return address during the call, and that counts no crossing.
+- No target or routine can make `Machine.call` panic or loop forever, with the same exception for a count of 2^63.
 
 **Of linking,** for every list of modules, in any order (assembler/link_rules.stet has the terms):
 - If a link succeeds, each module is where ISA.md puts it. Every field that a module left open means its label's final value, with its set's bit, or its branch's number. The rest of the module's bytes are unchanged, and every other byte after the header is zero.
@@ -117,7 +157,7 @@ That prints
 **Of single instructions and interrupts,** for every state (most of these are in proved.stet):
 - After a comparison, or a subtraction that sets the flags (other than `sbb` and `sbcs`), the tests for equality and for signed and unsigned order give the true answer in either set. A conditional jump goes the same way if control has crossed in between, or an interrupt has been taken and exited. Only arithmetic, a write of the status word or an exit changes the flags.
 - Either set can finish a 64-bit sum or difference that the other began. A set that reads its status word and later writes it back gets the same flags.
-- Each instruction is decoded with the size that ISA.md gives it, and each jump and call with its target. A taken jump, a call, a return and an interrupt arrive at their target, in the set that its top bit selects.
+- Each instruction is decoded with the size that ISA.md gives it, and each jump and call with its target. A taken jump, a call, a return and an interrupt arrive at their target, in the set that its top bit selects, except that a return to the host ends its call.
 - A return resumes just after its call, in the caller's set, if the word that the call pushed is on top of the stack.
 - The interrupt that's due is the most urgent pending one, if interrupts are enabled and it's more urgent than every running handler. Its exit restores the set, the address and the flags that were interrupted, and enables interrupts. No other instruction can change what was saved.
 - No instruction that one set's decoder produces changes a register that only the other set can name.
@@ -129,9 +169,9 @@ The rules above are proved of instructions once they're decoded, and the plain p
 
 Linking is proved of modules once they're assembled. So it's only tested that a module has the bytes, labels and open fields that its source asks for. So are which links are refused and with what reason, the entry when nothing names one, the zero for a line with no handler, the map's source lines, and which bytes `from_bytes` refuses. Random modules are linked beside a model that lays them out by itself, and pastes them into one source with numbers for labels. The memory that reading and refusing take was only measured by hand.
 
-The processor's main test runs random images, which fault, overwrite their own code and take interrupts, beside an independent model that has two separate processors and copies its registers at each crossing. It runs them both packed into a small memory and spread out so that their addresses collide in the cache.
+The processor's main test runs random images, which fault, overwrite their own code and take interrupts, beside an independent model that has two separate processors and copies its registers at each crossing. It runs them both packed into a small memory and spread out so that their addresses collide in the cache. Another test mixes the host's calls in with those runs.
 
 ## Speed
-On one server core, bench/main.stet measures 400 to 500 million instructions a second in either set, and 200 to 300 million in code that crosses every few instructions. A loop of 320 KB runs at about 200 million. Overwriting code that has been decoded empties the cache, so a short loop that does so on every pass runs at about 25 million.
+On one server core, bench/main.stet measures 400 to 500 million instructions a second in either set, and 200 to 300 million in code that crosses every few instructions. A loop of 320 KB runs at about 200 million. Overwriting code that has been decoded empties the cache, so a short loop that does so on every pass runs at about 25 million. The host's call of a short routine takes about 35 ns.
 
     stet build bench/main.stet -o tmp/bench && tmp/bench
