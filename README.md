@@ -128,27 +128,36 @@ That prints `11, from 2 instructions`. The report has r0 to r3 at the return, an
 | Halts | `BadCall.halted(at)` |
 | Hasn't returned within the limit | `BadCall.not_returned(max_instructions)` |
 
-However the call ends, the machine is back where it stood, with its registers and flags, and its program can run on. What the routine wrote to memory stays, and the machine's tally includes its work.
+However the call ends, the machine is back where it stood, with its registers and flags, ready to run on. What the routine wrote to memory stays, and the machine's tally includes its work. A call can still harm the program, as [What's proved](#whats-proved) explains.
 
 ## What's proved
-**Of whole runs,** for every image and every sequence of the host's calls:
-- `Machine.run` ends exactly as a plain processor would (plain.stet), which takes any interrupt that's due, decodes the bytes that are in memory now and executes them, one instruction at a time. That covers the registers, flags, memory, pending interrupts, tally and any fault. So the cache never shows, and the rules for single instructions below hold at every step of a run.
+Runs and calls are proved against a *plain processor* (plain.stet), which has no cache. At each step it takes any interrupt that's due, and then decodes and executes the one instruction that's in memory now.
+
+The rules against panics have two exceptions: a count in the tally that reaches 2^63, which is the package's only panic, and the host running out of memory.
+
+**Of whole runs,** for every image, and whatever the host has done to the machine:
+- `Machine.run` ends exactly as the plain processor would. That covers the registers, flags, memory, pending interrupts, tally and any fault. So the cache never shows, and the rules for single instructions below hold at every step of a run.
 - `run` returns that processor's r0 to r3 and its tally, priced as the caller asked, or else its fault or `StillRunning`. It refuses an image only if it's shorter than a header or larger than memory.
 - A register only changes during a run if a set that can name it completes an instruction.
-- A pause comes after exactly `max_instructions`, by the tally. During a run, the crossings in the two directions stay in step with the set that's running.
+- A pause comes after exactly `max_instructions`, by the tally.
+- A run's crossings into the two sets are equal in number, apart from one more into the set that it ends in, if it began in the other.
 - `Machine.new` starts with the image, the entry, the registers, the flags and the state of interrupts that ISA.md gives. `write` stores all of its bytes or none. `raise` and `set_register` change just what they name.
-- No image and no source can make `run`, `Machine.run` or `assemble` panic or loop forever, unless a count in the tally reaches 2^63. That's checked at run time, and is the package's only panic.
+- No image and no source can make `run`, `Machine.run` or `assemble` panic or loop forever.
 - `assemble` never makes an image that's larger than `max_image_size`.
 
 **Of calling a routine,** for every machine, target, limit and arguments:
 - `Machine.call` ends exactly as the plain processor would, started at the target with the arguments and a pushed return address. It returns that processor's r0 to r3 and its tally, priced as the caller asked, or else its fault, its halt or `not_returned`. The machine keeps that processor's memory and gains its tally. A stack with no room is a fault at the target, and nothing changes.
 - A report's tally is exactly what the machine's tally gained, and no call completes more than `max_instructions`.
 - However a call ends, the machine has the instruction, registers, flags and running handlers that it had, and interrupts are enabled just if they were. A line that the routine left pending stays so, unless it has no handler and wasn't pending before.
-- A routine returns to the host just when a `ret` pops the host's return address during the call, and that counts no crossing.
-- No target or routine can make `Machine.call` panic or loop forever, with the same exception for a count of 2^63.
+- A routine returns to the host just when a `ret` pops 0xFFFFFFFF during the call, even if the routine pushed that value itself. That return isn't counted as a crossing.
+- No target or routine can make `Machine.call` panic or loop forever.
+
+Those rules don't promise that the program is unharmed. The call pushes wherever sp points, and nothing keeps the routine or its stack from overwriting the program. An interrupt that's taken during the call isn't taken again, though its handler's changes to registers are undone, and the limit may have cut it short.
 
 **Of linking,** for every list of modules, in any order (assembler/link_rules.stet has the terms):
-- If a link succeeds, each module is where ISA.md puts it. Every field that a module left open means its label's final value, with its set's bit, or its branch's number. The rest of the module's bytes are unchanged, and every other byte after the header is zero.
+- If a link succeeds, each module is where ISA.md puts it. Every use of a label gets that label's final value, with its set's bit, and a branch to a number goes to that number.
+- The rest of a module's bytes are unchanged. For an `li` of a label, it's only tested that its first word keeps its opcode and register.
+- After the header, every byte that isn't a module's code or data is zero.
 - The header has the final value of each `.vector`, and of the host's entry or else the `.entry`.
 - The map gives every export's final value, and nothing for any other name.
 - A module that's saved and read back is the same module, so it links to the same image and map.
