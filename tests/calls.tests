@@ -4,18 +4,26 @@ import ./helpers { code }
 const sum_of_two = ".isa word / mov r0, 5 / mov r4, 6 / add r0, r0, r4 / halt"
 const adder = "f: add r0, r0, r1 / ret"
 
-// A machine that's two instructions into `sum_of_two`, and has a routine at `f`.
+// A machine that has a routine at `f`.
 data Host { machine: Machine, map: LinkMap, f: u32 }
 
-// A ` / ` separates the lines.
+// The machine is two instructions into `sum_of_two`. A ` / ` separates the lines.
 fn Host.new(lines: Str) -> Host {
-  sources: [(Text, Text); 2] = [("app", sum_of_two), ("lib", ".export f / .isa word / {lines}")]
+  Host.load([("app", sum_of_two), ("lib", ".export f / .isa word / {lines}")], paused_after: 2)
+}
+
+// The lines have the program too.
+fn Host.alone(lines: Str, paused_after: Size = 0) -> Host {
+  Host.load([("all", ".export f / .isa word / {lines}")], paused_after)
+}
+
+fn Host.load(sources: [(Text, Text)], paused_after: Size) -> Host {
   linked = duocore.link(sources.map(((name, source)) => {
     (name, duocore.assemble_module(source.replace(" / ", "\n")))
   }))
 
   var machine = Machine.new(linked.image, 1 << 20)
-  expect machine.run(2) == :paused
+  expect machine.run(paused_after) == :paused
   Host { machine, map: linked.map, f: linked.map.value_of("f") else panic("`f` is exported") }
 }
 
@@ -24,6 +32,10 @@ fn Host.expect_to_run_on(edit self) {
   expect @machine.pc() == untouched.pc() and @machine.flags() == untouched.flags()
   expect Register.all.all(register => @machine.register(register) == untouched.register(register))
   expect @machine.run(9) == :halted and @machine.register(:r0) == 11
+}
+
+fn Host.expect_to_halt_with(edit self, register: Register, value: u32) {
+  expect @machine.run(1000) == :halted and @machine.register(register) == value
 }
 
 test "a routine gets its arguments, and its `ret` counts against the limit" {
@@ -243,4 +255,30 @@ test "a line with no handler stays pending if it was before the call" {
   host.machine.raise(5)
   expect host.machine.call(host.f, 9) fails Fault { problem: :no_handler(5), .. }
   expect host.machine.run(9) fails Fault { problem: :no_handler(5), .. }
+}
+
+const clocked = ".vector 0, tick / halt / tick: add r14, r14, 1 / rfe"
+
+test "a pending line waits for the program" {
+  var host = Host.alone("{clocked} / f: ret")
+  host.machine.raise(0)
+  expect host.machine.call(host.f, each(1000, 1)).tally.instructions(:word) == 1
+  host.expect_to_halt_with(:r14, 1)
+}
+
+test "a routine can take a line of its own, though that line is also waiting for the program" {
+  var host = Host.alone("{clocked} / f: swi 0 / ret")
+  host.machine.raise(0)
+  expect host.machine.call(host.f, 1000).tally.instructions(:word) == 4
+  host.expect_to_halt_with(:r14, 1)
+}
+
+test "a routine's `unmask` doesn't let a device into the program's critical section" {
+  program = "mask / ldr r0, [r4+200] / add r0, r0, 1 / str r0, [r4+200] / unmask"
+    + " / ldr r0, [r4+200] / halt"
+  tick = ".vector 0, tick / tick: ldr r5, [r4+200] / add r5, r5, 1 / str r5, [r4+200] / rfe"
+  var host = Host.alone("{program} / {tick} / f: mask / unmask / ret", paused_after: 2)
+  host.machine.raise(0)
+  expect host.machine.call(host.f, 1000).tally.instructions(:word) == 3
+  host.expect_to_halt_with(:r0, 2)
 }
