@@ -3,7 +3,7 @@ import ./core/cpu { Cpu }
 import ./core/fault { Fault, Problem }
 import ./core/flags { Flags }
 import ./core/header { Line, entry_address, header_size }
-import ./core/host_call { keeps_pending_lines }
+import ./core/host_call
 import ./core/isa { Isa, Target }
 import ./core/memory { Memory, MemorySize }
 import ./core/registers { Register, argument_registers, can_name }
@@ -156,7 +156,6 @@ pub fn Machine.call(
     end = plain.run(state_of(start, :running), max_instructions)
     @memory() == end.cpu.memory.bytes
       and plain.counts_of(@tally()) == counted.plus(end.counts)
-      and keeps_pending_lines(before.interrupts, end.cpu, @cpu.interrupts)
       and match end.status {
         :returned => succeeds and is_report_of(result, end, prices)
         :faulted(problem) => fails Fault(fault) and fault == Fault { at: end.cpu.pc, problem }
@@ -175,9 +174,7 @@ pub fn Machine.call(
   claim @cpu.interrupts.frames == before.interrupts.frames
   claim @cpu.interrupts.is_enabled == before.interrupts.is_enabled
   claim every line: Line {
-    if @cpu.interrupts.is_pending(line) and not before.interrupts.is_pending(line) {
-      @memory().le32(4 + 4 * line) != 0
-    }
+    @cpu.interrupts.is_pending(line) == before.interrupts.is_pending(line)
   }
 
   // The report's tally is what the machine's gained, and no call overruns its limit.

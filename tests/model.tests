@@ -51,7 +51,7 @@ pub fn Model.step(edit self) -> Bool {
 
 // The host's call runs on a second processor, so the first has nothing to restore.
 pub fn Model.callee(self, target: u32, arguments: [u32; 4]) -> Model {
-  var callee = Model { ..self, is_host_waiting: true }
+  var callee = Model { ..self, pending: [false; 8], is_host_waiting: true }
   _ = callee.call(target, host)
   callee.byte_registers[..4].copy_from(arguments)
   callee.word_registers[..4].copy_from(arguments)
@@ -60,10 +60,6 @@ pub fn Model.callee(self, target: u32, arguments: [u32; 4]) -> Model {
 
 pub fn Model.keep_work_of(edit self, callee: Model) {
   @memory = callee.memory
-  for line, is_pending in callee.pending {
-    @pending[line] = is_pending and (@pending[line] or @load(u32(4 + 4 * line), 4) != 0)
-  }
-
   @translations += callee.translations
   for set in 0..2 {
     @instructions[set] += callee.instructions[set]
