@@ -148,11 +148,11 @@ The rules against panics have two exceptions: a count in the tally that reaches 
 **Of calling a routine,** for every machine, target, limit and arguments:
 - `Machine.call` ends exactly as the plain processor would, started at the target with the arguments and a pushed return address. It returns that processor's r0 to r3 and its tally, priced as the caller asked, or else its fault, its halt or `not_returned`. The machine keeps that processor's memory and gains its tally. A stack with no room is a fault at the target, and nothing changes.
 - A report's tally is exactly what the machine's tally gained, and no call completes more than `max_instructions`.
-- However a call ends, the machine has the instruction, registers, flags and running handlers that it had, and interrupts are enabled just if they were. A line that the routine left pending stays so, unless it has no handler and wasn't pending before.
+- However a call ends, the machine has the instruction, registers, flags, pending lines and running handlers that it had, and interrupts are enabled just if they were.
 - A routine returns to the host just when a `ret` pops 0xFFFFFFFF during the call, even if the routine pushed that value itself. That return isn't counted as a crossing.
 - No target or routine can make `Machine.call` panic or loop forever.
 
-Those rules don't promise that the program is unharmed. The call pushes wherever sp points, and nothing keeps the routine or its stack from overwriting the program. An interrupt that's taken during the call isn't taken again, though its handler's changes to registers are undone, and the limit may have cut it short.
+Those rules don't promise that the program is unharmed. The call pushes wherever sp points, and nothing keeps the routine or its stack from overwriting the program.
 
 **Of linking,** for every list of modules, in any order (assembler/link_rules.stet has the terms):
 - If a link succeeds, each module is where ISA.md puts it. Every use of a label gets that label's final value, with its set's bit, and a branch to a number goes to that number.

@@ -87,6 +87,7 @@ pub fn at_routine(take cpu: Cpu, target: u32, arguments: [u32; 4]) -> Cpu? {
   cpu.registers.set(:r1, arguments[1])
   cpu.registers.set(:r2, arguments[2])
   cpu.registers.set(:r3, arguments[3])
+  cpu.interrupts.drop_pending()
   Cpu { ..cpu, pc: Target.from_bits(target), tally: tally.empty(), is_in_host_call: true }
 }
 

@@ -2,7 +2,6 @@
 import ./cpu { Cpu, host_return }
 import ./fault { Problem }
 import ./flags { Flags }
-import ./header { Line, line_count, vector_address }
 import ./interrupts { Interrupts }
 import ./isa { Target }
 import ./registers { Registers }
@@ -31,31 +30,14 @@ pub fn start(edit cpu: Cpu, target: Target, arguments: [u32; 4]) -> Suspended fa
   cpu.push(host_return)
   cpu.registers.set_arguments(arguments)
   cpu.pc = target
+  cpu.interrupts.drop_pending()
   cpu.tally = tally.empty()
   cpu.is_in_host_call = true
   program
 }
 
-// A line is still pending if the routine left it so, unless it's new and has no handler.
-pub spec fn keeps_pending_lines(before: Interrupts, routine: Cpu, after: Interrupts) -> Bool {
-  every line: Line {
-    after.is_pending(line)
-      == (routine.interrupts.is_pending(line)
-        and (before.is_pending(line) or routine.memory.bytes.le32(4 + 4 * line) != 0))
-  }
-}
-
 pub fn finish(edit cpu: Cpu, take program: Suspended) {
-  claim keeps_pending_lines(program.interrupts, old cpu, cpu.interrupts)
-
-  // The program couldn't run on if the routine left it an interrupt that has no handler.
-  for line in 0..line_count {
-    if cpu.memory.bytes.le32(vector_address(line)) == 0 {
-      cpu.interrupts.drop_if_new(line, program.interrupts)
-    }
-  }
-
-  cpu.interrupts.restore(program.interrupts)
+  cpu.interrupts = program.interrupts
   cpu.registers = program.registers
   cpu.flags = program.flags
   cpu.pc = program.pc

@@ -63,12 +63,4 @@ pub fn Interrupts.exit(edit self) -> Frame? {
   frame
 }
 
-// Goes back to the handlers that were running `earlier`, and to whether interrupts were enabled.
-pub fn Interrupts.restore(edit self, take earlier: Interrupts) {
-  self = Interrupts { ..earlier, pending: @pending }
-}
-
-// Drops a line, unless it was already pending `earlier`.
-pub fn Interrupts.drop_if_new(edit self, line: Line, earlier: Interrupts) {
-  @pending &= earlier.pending | ~(u8(1) << line)
-}
+pub fn Interrupts.drop_pending(edit self) { @pending = 0 }

@@ -183,26 +183,22 @@ const counter =
 
 fn Host.ticks(self) -> u32 { @machine.memory().load_le32(200) }
 
-test "a pending interrupt is taken once, by the call or else by the program" {
-  var host = Host("f: ret / {counter}")
+test "a pending interrupt is taken once, by the program, however a call ends" {
+  var host = Host("f: {each("ret", "halt", "rfe", "b f")} / {counter}")
   host.machine.raise(2)
-  if each(false, true) {
-    expect host.machine.call(host.f, 0) fails :not_returned(0)
-    expect host.ticks() == 0
-  } else {
-    expect host.machine.call(host.f, 6).crossing_cycles == 5 and host.ticks() == 1
-  }
-
+  _ = host.machine.call(host.f, each(0, 1, 6)) catch _ {}
+  expect host.ticks() == 0
   host.expect_to_run_on()
   expect host.ticks() == 1
 }
 
-test "a routine can't leave interrupts disabled, and a line that it raised stays pending" {
+test "a routine can't leave interrupts disabled, or a line pending" {
   var host = Host("f: mask / swi 2 / last: {each("ret", "halt", "rfe", "b last")} / {counter}")
   _ = host.machine.call(host.f, 9) catch _ {}
-  expect host.ticks() == 0
   host.expect_to_run_on()
-  expect host.ticks() == 1
+  expect host.ticks() == 0
+  host.machine.raise(2)
+  expect host.machine.run(9) == :halted and host.ticks() == 1
 }
 
 test "a routine can't leave interrupts enabled" {
@@ -253,7 +249,7 @@ test "a line with no handler doesn't outlast the call that raised it" {
 test "a line with no handler stays pending if it was before the call" {
   var host = Host(adder)
   host.machine.raise(5)
-  expect host.machine.call(host.f, 9) fails Fault { problem: :no_handler(5), .. }
+  expect host.machine.call(host.f, 9) succeeds
   expect host.machine.run(9) fails Fault { problem: :no_handler(5), .. }
 }
 
