@@ -278,3 +278,50 @@ test "a routine's `unmask` doesn't let a device into the program's critical sect
   expect host.machine.call(host.f, 1000).tally.instructions(:word) == 3
   host.expect_to_halt_with(:r0, 2)
 }
+
+// Its interrupts are disabled after two instructions. Line 2's handler adds 1 to r0.
+fn Host.masking(routine: Str, paused_after: Size) -> Host {
+  tick = ".vector 2, tick / .isa byte / tick: add a, 1 / iret"
+  Host.alone("mov r0, 5 / mask / unmask / halt / {routine} / {tick}", paused_after)
+}
+
+test "a routine's interrupt is taken in its call, wherever the program is paused" {
+  var host = Host.masking("f: swi 2 / ret", paused_after: each(1, 2))
+  if each(false, true) {
+    expect host.machine.call(host.f, 1) fails :not_returned(1)
+  } else {
+    report = host.machine.call(host.f, 1000)
+    expect report.results[0] == 1 and report.crossing_cycles == 5
+  }
+
+  host.expect_to_halt_with(:r0, 5)
+}
+
+test "a line that a routine has masked is taken by nobody" {
+  var host = Host.masking("f: mask / swi 2 / ret", paused_after: each(1, 2))
+  expect host.machine.call(host.f, 1000).results[0] == 0
+  host.expect_to_halt_with(:r0, 5)
+}
+
+test "a routine's line with no handler faults, though the program has interrupts disabled" {
+  var host = Host.masking("f: swi 3 / ret", paused_after: 2)
+  expect host.machine.call(host.f, 1000) fails Fault {
+    at: Target { isa: :word, address: 56 },
+    problem: :no_handler(3),
+  }
+
+  host.expect_to_halt_with(:r0, 5)
+}
+
+test "a routine can't exit from the program's handler" {
+  program = "ldr r0, [r4+200] / add r0, r0, 1 / str r0, [r4+200] / halt"
+  var host = Host.alone(".vector 0, tick / {program} / tick: nop / f: rfe")
+  host.machine.raise(0)
+  expect host.machine.run(1) == :paused
+  expect host.machine.call(host.f, 1000) fails Fault {
+    at: Target { isa: :word, address: 56 },
+    problem: :not_in_interrupt,
+  }
+
+  host.expect_to_halt_with(:r0, 1)
+}
