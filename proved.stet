@@ -2,13 +2,15 @@
 import ./assembler/module { Module }
 import ./core/alu
 import ./core/cpu { Cpu, Flow }
-import ./core/fault { Problem }
+import ./core/fault { Fault, Problem }
 import ./core/flags { saved_flags_come_back_whole }
 import ./core/header { Line }
 import ./core/isa { Isa, Target }
 import ./core/op { Op }
 import ./core/registers { ByteRegister, Register }
 import ./core/tally { Cause, Prices }
+import ./machine { BadCall, Machine, Report, plain_state }
+import ./plain { counts_of }
 import ./sets/decoder { decode }
 import ./sets/word_set
 
@@ -373,6 +375,46 @@ spec fn cause_of(op: Op) -> Cause? {
     :return_from_call => :return_from_call
     :exit_interrupt => :interrupt_exit
     else => none
+  }
+}
+
+pub type Ending = returned(Report) | faulted(Fault) | failed(BadCall)
+
+// The two machines may differ in their pending lines, their running handlers and whether they have
+// interrupts enabled. The call still ends the same way on both, and leaves the same work behind.
+pub fn a_call_ignores_the_programs_interrupts(
+  edit one: Machine,
+  edit other: Machine,
+  target: u32,
+  limit: Size,
+  arguments: [u32; 4],
+  prices: Prices,
+) -> (Ending, Ending) {
+  proved require plain_state(one).cpu
+    == Cpu { ..plain_state(other).cpu, interrupts: plain_state(one).cpu.interrupts }
+  proved require one.tally() == other.tally()
+
+  claim result.0 == result.1
+  claim one.memory() == other.memory() and counts_of(one.tally()) == counts_of(other.tally())
+
+  (
+    ending_of(edit one, target, limit, arguments, prices),
+    ending_of(edit other, target, limit, arguments, prices),
+  )
+}
+
+fn ending_of(
+  edit called: Machine,
+  target: u32,
+  limit: Size,
+  arguments: [u32; 4],
+  prices: Prices,
+) -> Ending {
+  Ending.returned(called.call(target, limit, arguments, prices)) catch failure {
+    match failure {
+      Fault(fault) => :faulted(fault)
+      BadCall(bad) => :failed(bad)
+    }
   }
 }
 

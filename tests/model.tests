@@ -51,7 +51,14 @@ pub fn Model.step(edit self) -> Bool {
 
 // The host's call runs on a second processor, so the first has nothing to restore.
 pub fn Model.callee(self, target: u32, arguments: [u32; 4]) -> Model {
-  var callee = Model { ..self, pending: [false; 8], is_host_waiting: true }
+  var callee = Model {
+    ..self,
+    is_enabled: true,
+    pending: [false; 8],
+    saved: [],
+    is_host_waiting: true,
+  }
+
   _ = callee.call(target, host)
   callee.byte_registers[..4].copy_from(arguments)
   callee.word_registers[..4].copy_from(arguments)
