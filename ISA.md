@@ -135,7 +135,8 @@ The host gives modules in order, each under a name, and gets an image and a map.
 
 ## Calls from the host
 The host can call a target on a machine that it has loaded, before, between or after its runs. It belongs to neither set, so nothing crosses or is translated on the way from it or back to it.
-- **The start.** The return address 0xFFFFFFFF is pushed, and the four arguments go in r0 to r3. No line is pending, since those that were wait for the program. All else is as the machine has it, and lines that the routine raises are taken as usual. A stack with no room is a fault at the target, and nothing changes.
+- **The start.** The return address 0xFFFFFFFF is pushed, and the four arguments go in r0 to r3. The other registers, the flags and memory are as the machine has them. A stack with no room is a fault at the target, and nothing changes.
+- **Interrupts.** A routine starts with interrupts enabled, with nothing pending, and in no handler. The program's pending lines wait for the program. Lines that the routine raises are taken as usual, by the handlers that memory names, even a line that's also waiting for the program.
 - **The return.** The call ends when a `ret` of either set pops that address. The `ret` counts as an instruction, in the tally and against the limit. A jump to that address is a fault.
 - **Failures.** The call fails if the routine faults, halts, or hasn't returned within the limit.
 - **Afterwards.** However the call ends, the machine is back at its instruction, with its registers, its flags, its pending lines and its running handlers, and with interrupts enabled or not as they were. What was written to memory stays, and the tally includes the call's work. Any line that the routine left pending is dropped, with or without a handler.

@@ -17,6 +17,7 @@ None.
 11. A call's tally is exactly what the machine's tally gained by it.
 12. No target or routine that the host calls can crash or hang it.
 13. However a call ends, the program has exactly the pending lines that it had.
+14. Nothing that a call does depends on the program's pending lines, running handlers, or whether it has interrupts enabled.
 
 ## Other rules
 - ISA.md is the definition of both sets, of interrupts and faults, of the assembly syntax, of modules and linking, and of the host's calls.
@@ -44,7 +45,6 @@ None.
 - A saved module has no checksum. Damage that leaves a well-formed module, such as a changed opcode, isn't noticed.
 - Since the host belongs to neither set, starting its call, returning to it and putting the program back are never crossings. So over many calls, the counts of crossings in the two directions can drift apart.
 - The host's return address is 0xFFFFFFFF, which no instruction's call can push. Any `ret` that pops it during the host's call ends the call, even in a handler or from another place on the stack. Going there in any other way, or outside a call, faults as misaligned word code.
-- However a call ends, the program gets back its flags, whether interrupts were enabled and the handlers that it was in, along with its place and its registers.
 - A routine's own interrupt is part of its call. The limit can cut its handler short, and what the handler did to the registers is undone with the rest.
-- A routine that's called while the program is in a handler runs inside that handler. Only more urgent lines interrupt it, and an exit takes it to the interrupted code, still within the call.
+- A routine's own interrupts aren't held back by the program's critical section, or by a handler that the program is in. So a handler that both use can be entered again, and can change memory that the program is in the middle of updating.
 - A call pushes its return address before it looks at the limit or the target. So that word stays in memory even with a limit of 0, and a stack with no room is the fault that's reported first.

@@ -128,7 +128,9 @@ That prints `11, from 2 instructions`. The report has r0 to r3 at the return, an
 | Halts | `BadCall.halted(at)` |
 | Hasn't returned within the limit | `BadCall.not_returned(max_instructions)` |
 
-However the call ends, the machine is back where it stood, with its registers and flags, ready to run on. What the routine wrote to memory stays, and the machine's tally includes its work. A call can still harm the program, as [What's proved](#whats-proved) explains.
+A routine has interrupts of its own. It starts with them enabled, with nothing pending and in no handler, and any line that it leaves pending is dropped. A line that a device raised waits for the program.
+
+However the call ends, the machine is back where it stood, with its registers, flags and interrupts, ready to run on. What the routine wrote to memory stays, and the machine's tally includes its work. A call can still harm the program, as [What's proved](#whats-proved) explains.
 
 ## What's proved
 Runs and calls are proved against a *plain processor* (plain.stet), which has no cache. At each step it takes any interrupt that's due, and then decodes and executes the one instruction that's in memory now.
@@ -146,9 +148,10 @@ The rules against panics have two exceptions: a count in the tally that reaches 
 - `assemble` never makes an image that's larger than `max_image_size`.
 
 **Of calling a routine,** for every machine, target, limit and arguments:
-- `Machine.call` ends exactly as the plain processor would, started at the target with the arguments and a pushed return address. It returns that processor's r0 to r3 and its tally, priced as the caller asked, or else its fault, its halt or `not_returned`. The machine keeps that processor's memory and gains its tally. A stack with no room is a fault at the target, and nothing changes.
+- `Machine.call` ends exactly as the plain processor would, started at the target with the arguments and a pushed return address, with interrupts enabled, nothing pending and no handler running. It returns that processor's r0 to r3 and its tally, priced as the caller asked, or else its fault, its halt or `not_returned`. The machine keeps that processor's memory and gains its tally. A stack with no room is a fault at the target, and nothing changes.
 - A report's tally is exactly what the machine's tally gained, and no call completes more than `max_instructions`.
 - However a call ends, the machine has the instruction, registers, flags, pending lines and running handlers that it had, and interrupts are enabled just if they were.
+- A call ends the same way, with the same report, memory and tally, whatever lines the program has pending, whatever handlers it's in, and whether or not it has interrupts enabled.
 - A routine returns to the host just when a `ret` pops 0xFFFFFFFF during the call, even if the routine pushed that value itself. That return isn't counted as a crossing.
 - No target or routine can make `Machine.call` panic or loop forever.
 

@@ -171,11 +171,7 @@ pub fn Machine.call(
 
   // However it ends, the program has all that it needs to run on.
   claim @pc() == before.pc and @cpu.registers == before.registers and @flags() == before.flags
-  claim @cpu.interrupts.frames == before.interrupts.frames
-  claim @cpu.interrupts.is_enabled == before.interrupts.is_enabled
-  claim every line: Line {
-    @cpu.interrupts.is_pending(line) == before.interrupts.is_pending(line)
-  }
+  claim @cpu.interrupts == before.interrupts
 
   // The report's tally is what the machine's gained, and no call overruns its limit.
   claim if succeeds {

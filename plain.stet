@@ -3,6 +3,7 @@
 // judges.
 import ./core/cpu { Cpu }
 import ./core/fault { Problem }
+import ./core/interrupts { Interrupts }
 import ./core/isa { Isa, Target }
 import ./core/tally { Tally, count_instructions }
 import ./sets/decoder { decode }
@@ -87,7 +88,7 @@ pub fn at_routine(take cpu: Cpu, target: u32, arguments: [u32; 4]) -> Cpu? {
   cpu.registers.set(:r1, arguments[1])
   cpu.registers.set(:r2, arguments[2])
   cpu.registers.set(:r3, arguments[3])
-  cpu.interrupts.drop_pending()
+  cpu.interrupts = Interrupts.new()
   Cpu { ..cpu, pc: Target.from_bits(target), tally: tally.empty(), is_in_host_call: true }
 }
 

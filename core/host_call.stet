@@ -16,8 +16,8 @@ pub type Suspended {
   tally: Tally,
 }
 
-// Leaves the core at the routine's start, with a tally for this call alone. The host belongs to
-// neither set, so neither this nor `finish` is a crossing.
+// Leaves the core at the routine's start, with interrupts and a tally for this call alone. The host
+// belongs to neither set, so neither this nor `finish` is a crossing.
 pub fn start(edit cpu: Cpu, target: Target, arguments: [u32; 4]) -> Suspended fails Problem {
   program = Suspended {
     registers: cpu.registers,
@@ -30,7 +30,7 @@ pub fn start(edit cpu: Cpu, target: Target, arguments: [u32; 4]) -> Suspended fa
   cpu.push(host_return)
   cpu.registers.set_arguments(arguments)
   cpu.pc = target
-  cpu.interrupts.drop_pending()
+  cpu.interrupts = Interrupts.new()
   cpu.tally = tally.empty()
   cpu.is_in_host_call = true
   program

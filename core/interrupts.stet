@@ -21,7 +21,12 @@ pub spec fn Interrupts.can_nest(self, line: Line) -> Bool {
   every frame in @frames { line < frame.line }
 }
 
-pub fn Interrupts.new() -> Interrupts { Interrupts { is_enabled: true, pending: 0, frames: [] } }
+pub fn Interrupts.new() -> Interrupts {
+  claim result.is_enabled and result.frames.is_empty()
+  claim every line: Line { not result.is_pending(line) }
+
+  Interrupts { is_enabled: true, pending: 0, frames: [] }
+}
 
 pub fn Interrupts.raise(edit self, line: Line) {
   claim every each: Line {
@@ -62,5 +67,3 @@ pub fn Interrupts.exit(edit self) -> Frame? {
   @is_enabled = true  // They were enabled in the code that was interrupted.
   frame
 }
-
-pub fn Interrupts.drop_pending(edit self) { @pending = 0 }

@@ -217,7 +217,7 @@ test "a call that ends inside a handler doesn't block that line" {
   expect host.machine.run(1) == :halted and host.machine.pc().address == 60
 }
 
-test "a handler still exits to its own place and flags, though a routine has exited from it" {
+test "a handler still exits to its own place and flags, though a routine has tried to exit" {
   var machine = helpers.load("""
     .entry main
     .vector 3, handler
@@ -234,7 +234,11 @@ test "a handler still exits to its own place and flags, though a routine has exi
   expect machine.run(2) == :paused
   (pc, flags) = (machine.pc(), machine.flags())
   expect machine.run(1) == :paused
-  expect machine.call(36, 9) fails BadCall(bad) and bad == :halted(pc)
+  expect machine.call(36, 9) fails Fault {
+    at: Target { isa: :byte, address: 36 },
+    problem: :not_in_interrupt,
+  }
+
   expect machine.run(1) == :paused and machine.pc() == pc and machine.flags() == flags
 }
 
