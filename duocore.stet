@@ -19,6 +19,7 @@ import ./core/header
 import ./core/isa
 import ./core/memory
 import ./core/registers { argument_registers }
+import ./core/stack
 import ./core/tally
 import ./machine { default_memory_size, plain_state }
 import ./plain
@@ -28,6 +29,7 @@ pub type Stop = machine.Stop
 pub type BadImage = machine.BadImage
 pub type BadCall = machine.BadCall
 pub type Report = machine.Report
+pub type Stack = stack.Stack
 pub type MemorySize = memory.MemorySize
 pub type Isa = isa.Isa
 pub type Target = isa.Target

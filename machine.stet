@@ -7,6 +7,7 @@ import ./core/host_call
 import ./core/isa { Isa, Target }
 import ./core/memory { Memory, MemorySize }
 import ./core/registers { Register, argument_registers, can_name }
+import ./core/stack { Stack }
 import ./core/tally { Prices, Tally }
 import ./feed { run_blocks }
 import ./plain { State, state_of }
@@ -144,6 +145,7 @@ pub fn Machine.call(
   max_instructions: Size,
   arguments: [u32; 4] = [0; 4],
   prices: Prices = Prices {},
+  stack: Stack? = none,
 ) -> Report fails Fault | BadCall {
   spec before = old @cpu
   spec counted = plain.counts_of(before.tally)
@@ -180,6 +182,7 @@ pub fn Machine.call(
 
   claim instruction_count(self) - instruction_count(old self) <= max_instructions
 
+  _ = stack
   routine = Target.from_bits(target)
   program = host_call.start(edit @cpu, routine, arguments) catch problem {
     fail Fault { at: routine, problem }

@@ -1,4 +1,6 @@
-import duocore { BadCall, Fault, Isa, LinkMap, Machine, Origin, Prices, Register, Report, Target }
+import duocore {
+  BadCall, Fault, Isa, LinkMap, Machine, Origin, Prices, Problem, Register, Report, Stack, Target,
+}
 import ./helpers { code }
 
 const sum_of_two = ".isa word / mov r0, 5 / mov r4, 6 / add r0, r0, r4 / halt"
@@ -328,4 +330,56 @@ test "a routine can't exit from the program's handler" {
   }
 
   host.expect_to_halt_with(:r0, 1)
+}
+
+const spare = Stack { start: 4096, end: 8192 }
+
+// Between the halves of its `li`, sp is 64, which is just above its data.
+fn Host.inside_li_sp() -> Host {
+  lines = "mask / li sp, 0x10040 / unmask / ldr r0, [r4+60] / halt / .u32 7 / f: ret"
+  Host.alone(lines, paused_after: 2)
+}
+
+test "a call with its own stack doesn't push where the program's sp points" {
+  var host = Host.inside_li_sp()
+  expect host.machine.call(host.f, 1000, stack: each(spare, Stack { ..spare, end: 4100 })) succeeds
+  host.expect_to_halt_with(:r0, 7)
+}
+
+test "if the return address doesn't fit, the fault is at the target, and nothing changes" {
+  (start, end, problem): (u32, u32, Problem) = each(
+    (4096, 4099, :outside_stack(4095)),
+    (8192, 4096, :outside_stack(4092)),
+    (0, 3, :outside_stack(0xffff_ffff)),
+    (0x20_0000, 0x20_0000, :outside_stack(0x1f_fffc)),
+    (4096, 0x20_0000, :outside_memory(0x1f_fffc)),
+    (0, 0xffff_ffff, :outside_memory(0xffff_fffb)),
+  )
+
+  var host = Host.inside_li_sp()
+  before = copy host.machine
+  expect host.machine.call(host.f, each(0, 1000), stack: Stack { start, end }) fails Fault(fault)
+    and fault == Fault { at: Target { isa: :word, address: 64 }, problem }
+  expect host.machine.memory() == before.memory() and host.machine.tally() == before.tally()
+  expect host.machine.register(:sp) == 64
+  host.expect_to_halt_with(:r0, 7)
+}
+
+test "a runaway recursion stops at the start of its stack" {
+  var host = Host.alone(".entry m / f: bl f / m: halt")
+  before = copy host.machine.memory()
+  expect host.machine.call(host.f, 1_000_000, stack: spare) fails Fault(fault)
+    and fault == Fault { at: Target { isa: :word, address: 36 }, problem: :outside_stack(4092) }
+    and "{fault.problem}" == "a push at 0x0ffc doesn't fit in the call's stack"
+  expect host.machine.tally().instructions(:word) == 1023
+  expect host.machine.memory()[..4096] == before[..4096]
+  expect host.machine.memory()[8192..] == before[8192..]
+  host.expect_to_halt_with(:sp, 1 << 20)
+}
+
+test "pops and ordinary stores may leave a call's stack, and so may the program afterwards" {
+  routine = "f: mov r1, sp / str r0, [r4+200] / mov sp, 200 / pop r2 / mov sp, r1 / ret"
+  var host = Host.alone("push r0 / halt / {routine}")
+  expect host.machine.call(host.f, 1000, [9, 0, 0, 0], stack: spare).results == [9, 8188, 9, 0]
+  host.expect_to_halt_with(:sp, (1 << 20) - 4)
 }

@@ -1,0 +1,4 @@
+// The memory that the host can set aside for a call's pushes.
+
+// It's the bytes from `start` up to, but not including, `end`.
+pub data Stack { start: u32, end: u32 }
