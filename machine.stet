@@ -50,7 +50,7 @@ pub BadCall is Shown {
 
 pub type Machine { cpu: Cpu, cache: BlockCache = BlockCache.new() }
   claim @cache.agrees_with(@cpu.memory)
-  claim not @cpu.is_in_host_call
+  claim not @cpu.is_in_host_call and @cpu.stack is none
 
 pub spec fn plain_state(machine: Machine) -> State { state_of(machine.cpu, :running) }
 
@@ -154,7 +154,7 @@ pub fn Machine.call(
   claim terminates
 
   // It ends just as that many plain steps of the routine would, and keeps their work.
-  claim if plain.at_routine(before, target, arguments) is some(start) {
+  claim if plain.at_routine(before, target, arguments, stack) returns start {
     end = plain.run(state_of(start, :running), max_instructions)
     @memory() == end.cpu.memory.bytes
       and plain.counts_of(@tally()) == counted.plus(end.counts)
@@ -164,11 +164,13 @@ pub fn Machine.call(
         :halted => fails BadCall(bad) and bad == :halted(end.cpu.pc)
         :running => fails BadCall(bad) and bad == :not_returned(max_instructions)
       }
-  } else {
+  }
+
+  claim if plain.at_routine(before, target, arguments, stack) fails problem {
     identical(self, old self)
       and fails Fault(fault)
       and fault.at.bits() == target
-      and fault.problem is :outside_memory(_)
+      and fault.problem == problem
   }
 
   // However it ends, the program has all that it needs to run on.

@@ -5,6 +5,7 @@ import ./core/cpu { Cpu }
 import ./core/fault { Problem }
 import ./core/interrupts { Interrupts }
 import ./core/isa { Isa, Target }
+import ./core/stack { Stack }
 import ./core/tally { Tally, count_instructions }
 import ./sets/decoder { decode }
 
@@ -76,20 +77,23 @@ pub fn after_instruction(take cpu: Cpu) -> (Cpu, Status) {
   (cpu, if flow is :returned { :returned } else { :running })
 }
 
-// Where the host's call starts, if the stack has room for its return address.
-pub fn at_routine(take cpu: Cpu, target: u32, arguments: [u32; 4]) -> Cpu? {
+// Where the host's call starts, or else why there's no room for its return address.
+pub fn at_routine(take cpu: Cpu, target: u32, arguments: [u32; 4], stack: Stack?) -> Cpu
+    fails Problem {
   claim never panics
   claim terminates
 
-  top = try u32.of(Int(cpu.registers.get(:sp)) - 4)
-  cpu.memory.store(top, [0xff; 4]) catch _ { return none }
+  sp = stack?.end else cpu.registers.get(:sp)
+  top = sp -% 4
+  if stack is some(own) and Int(own.end) - own.start < 4 { fail :outside_stack(top) }
+  cpu.memory.store(top, [0xff; 4])
   cpu.registers.set(:sp, top)
   cpu.registers.set(:r0, arguments[0])
   cpu.registers.set(:r1, arguments[1])
   cpu.registers.set(:r2, arguments[2])
   cpu.registers.set(:r3, arguments[3])
   cpu.interrupts = Interrupts.new()
-  Cpu { ..cpu, pc: Target.from_bits(target), tally: tally.empty(), is_in_host_call: true }
+  Cpu { ..cpu, pc: Target.from_bits(target), tally: tally.empty(), is_in_host_call: true, stack }
 }
 
 pub spec data Counts { byte: SetCounts, word: SetCounts, flag_translations: Int }

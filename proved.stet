@@ -8,9 +8,11 @@ import ./core/header { Line }
 import ./core/isa { Isa, Target }
 import ./core/op { Op }
 import ./core/registers { ByteRegister, Register }
+import ./core/stack { Stack }
 import ./core/tally { Cause, Prices }
 import ./machine { BadCall, Machine, Report, plain_state }
-import ./plain { counts_of }
+import ./plain { counts_of, state_of }
+import ./runs
 import ./sets/decoder { decode }
 import ./sets/word_set
 
@@ -234,6 +236,12 @@ spec fn problem_with(state: Cpu, op: Op) -> Problem? {
     else => return none
   }
 
+  if op.action is :push | :call
+      and state.stack is some(stack)
+      and not (stack.has(address) and stack.has(address + 3)) {
+    return :outside_stack(address)
+  }
+
   if address + size > state.memory.bytes.size { :outside_memory(address) } else { none }
 }
 
@@ -389,6 +397,7 @@ pub fn a_call_ignores_the_programs_interrupts(
   limit: Size,
   arguments: [u32; 4],
   prices: Prices,
+  stack: Stack?,
 ) -> (Ending, Ending) {
   proved require plain_state(one).cpu
     == Cpu { ..plain_state(other).cpu, interrupts: plain_state(one).cpu.interrupts }
@@ -398,8 +407,8 @@ pub fn a_call_ignores_the_programs_interrupts(
   claim one.memory() == other.memory() and counts_of(one.tally()) == counts_of(other.tally())
 
   (
-    ending_of(edit one, target, limit, arguments, prices),
-    ending_of(edit other, target, limit, arguments, prices),
+    ending_of(edit one, target, limit, arguments, prices, stack),
+    ending_of(edit other, target, limit, arguments, prices, stack),
   )
 }
 
@@ -409,13 +418,41 @@ fn ending_of(
   limit: Size,
   arguments: [u32; 4],
   prices: Prices,
+  stack: Stack?,
 ) -> Ending {
-  Ending.returned(called.call(target, limit, arguments, prices)) catch failure {
+  Ending.returned(called.call(target, limit, arguments, prices, stack)) catch failure {
     match failure {
       Fault(fault) => :faulted(fault)
       BadCall(bad) => :failed(bad)
     }
   }
+}
+
+// If a call has its own stack, any other byte only changes if an ordinary store writes to it.
+pub fn no_push_leaves_a_calls_stack(
+  edit called: Machine,
+  target: u32,
+  limit: Size,
+  arguments: [u32; 4],
+  prices: Prices,
+  stack: Stack,
+  address: Int,
+) {
+  proved require not stack.has(address)
+
+  spec before = plain_state(old called).cpu
+
+  claim called.memory().get(address) == before.memory.bytes.get(address)
+    or (plain.at_routine(before, target, arguments, stack) returns start
+      and runs.stores_to(address, state_of(start, :running), limit))
+
+  proof {
+    if plain.at_routine(before, target, arguments, stack) returns start {
+      runs.only_stores_write_outside_the_stack(address, state_of(start, :running), limit)
+    }
+  }
+
+  _ = ending_of(edit called, target, limit, arguments, prices, stack)
 }
 
 // It's the same module in every way, so it links to the same image and map.

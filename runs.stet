@@ -1,6 +1,8 @@
 // The rules that hold over any number of plain steps, and so over any run and any host's call.
+import ./core/cpu { Cpu }
 import ./core/registers { Register, can_name }
 import ./plain { SetCounts, State, after_due_interrupt, after_instruction, bare, run, step }
+import ./sets/decoder { decode }
 
 // Only a set that has completed an instruction can have changed its own registers.
 spec fn keeps_idle_registers(before: State, after: State) -> Bool {
@@ -33,8 +35,10 @@ spec fn stays_stopped(state: State) -> Bool {
   state.status is :running | :returned or step(State { ..state, status: :running }) == state
 }
 
-spec fn only_returns_if_called(before: State, after: State) -> Bool {
+// No step can begin the host's call or change its stack, and there's no return without one.
+spec fn keeps_to_its_call(before: State, after: State) -> Bool {
   after.cpu.is_in_host_call == before.cpu.is_in_host_call
+    and after.cpu.stack == before.cpu.stack
     and (after.status is not :returned or before.cpu.is_in_host_call)
 }
 
@@ -46,7 +50,7 @@ pub proof fn a_run_keeps_the_rules(start: State, steps: Int) {
   spec completed = instruction_count(end) - instruction_count(start)
 
   claim keeps_idle_registers(start, end)
-  claim only_returns_if_called(start, end)
+  claim keeps_to_its_call(start, end)
   claim crossing_balance(end) == crossing_balance(start)
   claim match end.status {
     :running => completed == steps
@@ -69,7 +73,7 @@ proof fn a_step_keeps_the_rules(start: State) {
 
   claim end.cpu == bare(end.cpu)
   claim keeps_idle_registers(start, end)
-  claim only_returns_if_called(start, end)
+  claim keeps_to_its_call(start, end)
   claim crossing_balance(end) == crossing_balance(start)
   claim instruction_count(end) - instruction_count(start) == Int(end.status is :running | :returned)
   claim stays_stopped(end)
@@ -88,7 +92,7 @@ proof fn an_interrupt_keeps_the_rules(start: State) {
   spec end = start.followed_by(after_due_interrupt(start.cpu))
 
   claim end.cpu == bare(end.cpu) and end.cpu.registers == start.cpu.registers
-  claim only_returns_if_called(start, end) and end.status is not :returned
+  claim keeps_to_its_call(start, end) and end.status is not :returned
   claim crossing_balance(end) == crossing_balance(start)
   claim end.counts.byte.instructions == start.counts.byte.instructions
   claim end.counts.word.instructions == start.counts.word.instructions
@@ -106,8 +110,55 @@ proof fn an_instruction_keeps_the_rules(start: State) {
 
   claim end.cpu == bare(end.cpu)
   claim keeps_idle_registers(start, end)
-  claim only_returns_if_called(start, end)
+  claim keeps_to_its_call(start, end)
   claim crossing_balance(end) == crossing_balance(start)
   claim instruction_count(end) - instruction_count(start) == Int(end.status is :running | :returned)
   claim end.status is :running | :returned or State { ..end, status: :running } == start
+}
+
+// One of these steps is an ordinary store to that address.
+pub spec fn stores_to(address: Int, start: State, steps: Int) -> Bool {
+  decreases steps
+
+  steps > 0
+    and start.status is :running
+    and (is_at_store_to(address, after_due_interrupt(start.cpu).0)
+      or stores_to(address, step(start), steps - 1))
+}
+
+spec fn is_at_store_to(address: Int, cpu: Cpu) -> Bool {
+  if decode(cpu.memory.bytes, cpu.pc) returns op {
+    offset = address - (cpu.registers.get(op.left) +% op.constant)
+    (op.action is :store and 0 <= offset < 4) or (op.action is :store_lane and offset == 0)
+  } else {
+    false
+  }
+}
+
+pub proof fn only_stores_write_outside_the_stack(address: Int, start: State, steps: Int) {
+  require start.status is :running, start.cpu == bare(start.cpu)
+  require start.cpu.stack is some(stack) and not stack.has(address)
+  decreases steps
+
+  claim keeps_byte(address, start, run(start, steps)) or stores_to(address, start, steps)
+
+  if steps > 0 {
+    a_step_keeps_the_rules(start)
+    a_step_only_stores_outside_the_stack(address, start)
+    if step(start).status is :running {
+      only_stores_write_outside_the_stack(address, step(start), steps - 1)
+    }
+  }
+}
+
+proof fn a_step_only_stores_outside_the_stack(address: Int, start: State) {
+  require start.status is :running, start.cpu == bare(start.cpu)
+  require start.cpu.stack is some(stack) and not stack.has(address)
+
+  claim keeps_byte(address, start, step(start))
+    or is_at_store_to(address, after_due_interrupt(start.cpu).0)
+}
+
+spec fn keeps_byte(address: Int, before: State, after: State) -> Bool {
+  after.cpu.memory.bytes.get(address) == before.cpu.memory.bytes.get(address)
 }

@@ -8,6 +8,7 @@ import ./isa { Target }
 import ./memory { Memory }
 import ./op { Op }
 import ./registers { Register, Registers, can_name }
+import ./stack { Stack }
 import ./tally { Cause, Tally, count_crossing }
 
 // The return address of the host's calls. As word code it's misaligned, so no instruction can be
@@ -17,6 +18,7 @@ pub const host_return: u32 = 0xffff_ffff
 // `pc` holds the current instruction set too, so assigning it is all that a crossing has to do.
 pub data Cpu {
   registers: Registers,
+  stack: Stack? = none,  // Pushes have to stay in this, if the host gave one to its call.
   flags: Flags = Flags {},
   pc: Target,
   memory: Memory,

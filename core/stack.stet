@@ -2,3 +2,5 @@
 
 // It's the bytes from `start` up to, but not including, `end`.
 pub data Stack { start: u32, end: u32 }
+
+pub spec fn Stack.has(self, address: Int) -> Bool { @start <= address < @end }

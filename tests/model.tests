@@ -1,7 +1,7 @@
 // A plain processor, written from ISA.md, that shares no logic with the package. It's built the
 // other way round: each set has its own registers and its own interpreter, and a crossing copies
 // the shared registers and rewrites the carry.
-import duocore { Cause, Problem }
+import duocore { Cause, Problem, Stack }
 
 pub data Status {
   z: Bool = false,
@@ -26,6 +26,7 @@ pub data Model {
   crossings: [[Int; 5]; 2] = [[0; 5]; 2],
   translations: Int = 0,
   is_host_waiting: Bool = false,
+  stack: Stack? = none,
 }
 
 const top: u32 = 0x8000_0000
@@ -50,15 +51,17 @@ pub fn Model.step(edit self) -> Bool {
 }
 
 // The host's call runs on a second processor, so the first has nothing to restore.
-pub fn Model.callee(self, target: u32, arguments: [u32; 4]) -> Model {
+pub fn Model.callee(self, target: u32, arguments: [u32; 4], stack: Stack?) -> Model {
   var callee = Model {
     ..self,
     is_enabled: true,
     pending: [false; 8],
     saved: [],
     is_host_waiting: true,
+    stack,
   }
 
+  if stack is some(own) { callee.sp() = own.end }
   _ = callee.call(target, host)
   callee.byte_registers[..4].copy_from(arguments)
   callee.word_registers[..4].copy_from(arguments)
@@ -268,7 +271,12 @@ fn Model.sp(self) -> edit u32 {
 }
 
 fn Model.push(edit self, value: u32) {
-  @store(@sp() -% 4, 4, value)
+  address = @sp() -% 4
+  if @stack is some(own) and [0, 1, 2, 3].any(i => not (own.start <= i + address < own.end)) {
+    fail Problem.outside_stack(address)
+  }
+
+  @store(address, 4, value)
   @sp() -= 4
 }
 

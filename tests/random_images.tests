@@ -1,5 +1,5 @@
 // Runs random images on the package and on the model, and compares all that can be seen.
-import duocore { BadCall, Cause, Fault, Isa, Machine, Register, Tally, Target }
+import duocore { BadCall, Cause, Fault, Isa, Machine, Register, Stack, Tally, Target }
 import random { Rng }
 import ../sets/block_cache { recent_size }
 import ./model { Model, Status }
@@ -114,6 +114,13 @@ fn any_image(edit rng: Rng, gap: Size) -> List<u8> {
   image
 }
 
+// These are so small that many calls overrun them. Some are reversed, or end outside memory.
+fn any_stack(edit rng: Rng) -> Stack? {
+  if rng.chance(0.5) { return none }
+  end = if rng.chance(0.5) { packed_size - 8 + rng.below(12) } else { rng.below(packed_size) }
+  Stack { start: u32.wrap(end + 2 - rng.below(20)), end: u32(end) }
+}
+
 data Pair { machine: Machine, plain: Model, gap: Size }
 
 fn Pair.new(image: [u8], gap: Size) -> Pair {
@@ -159,16 +166,16 @@ fn Pair.run(edit self, count: Size) -> Bool {
   ending == "paused"
 }
 
-fn Pair.call(edit self, target: u32, count: Size, arguments: [u32; 4]) {
-  var callee = @plain.callee(target, arguments) catch problem {
-    expect @machine.call(target, count, arguments) fails Fault(fault)
+fn Pair.call(edit self, target: u32, count: Size, arguments: [u32; 4], stack: Stack?) {
+  var callee = @plain.callee(target, arguments, stack) catch problem {
+    expect @machine.call(target, count, arguments, stack: stack) fails Fault(fault)
       and fault == Fault { at: Target.from_bits(target), problem }
     return
   }
 
   ending = run_model(edit callee, count)
   @plain.keep_work_of(callee)
-  report = @machine.call(target, count, arguments) catch failure {
+  report = @machine.call(target, count, arguments, stack: stack) catch failure {
     expect match failure {
       Fault(fault) => ending == "{fault.problem}" and fault.at.bits() == callee.pc
       BadCall(:halted(at)) => ending == "halted" and at.bits() == callee.pc
@@ -267,7 +274,7 @@ test "the host's calls end as they do on the model, and so do the runs between t
       if rng.chance(0.2) { pair.raise(rng.below(8)) }
       var arguments = [u32(0); 4]
       for edit argument in arguments { argument = any_value(edit rng, gap) }
-      pair.call(any_target(edit rng, gap), rng.below(20), arguments)
+      pair.call(any_target(edit rng, gap), rng.below(20), arguments, any_stack(edit rng))
       pair.expect_same()
       _ = pair.run(rng.below(4))
     }
