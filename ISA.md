@@ -38,7 +38,7 @@ There are eight lines, and 0 is the most urgent. The host or an instruction rais
 Before each instruction, the most urgent pending line is taken, if interrupts are enabled and it's more urgent than any handler that's running. The core saves the next instruction's target and the flags in a frame of its own, which isn't in memory, and goes to the line's handler. An exit restores those two and enables interrupts. A handler has to save the registers that it uses.
 
 ### Faults
-An illegal opcode, misaligned word code, an access outside memory, an interrupt whose handler is 0, and an exit outside any handler are faults. A fault stops the run at that instruction, with nothing changed, and is reported to the host.
+An illegal opcode, misaligned word code, an access outside memory, an interrupt whose handler is 0, an exit outside any handler, and a push outside a stack that the host gave its call are faults. A fault stops the run at that instruction, with nothing changed, and is reported to the host.
 
 ## The byte set
 Registers are numbered 0 to 7 in the order `a b c d x y z sp`, and lanes in the order `al bl cl dl ah bh ch dh`. A *pair* is a byte with the first operand's number in bits 4 to 6, and the second's in bits 0 to 2. A constant, an offset or a target takes four bytes.
@@ -136,6 +136,7 @@ The host gives modules in order, each under a name, and gets an image and a map.
 ## Calls from the host
 The host can call a target on a machine that it has loaded, before, between or after its runs. It belongs to neither set, so nothing crosses or is translated on the way from it or back to it.
 - **The start.** The return address 0xFFFFFFFF is pushed, and the four arguments go in r0 to r3. The other registers, the flags and memory are as the machine has them. A stack with no room is a fault at the target, and nothing changes.
+- **The stack.** The host may give the call its own stack, as a start address and an exclusive end. Then sp starts at the end, before the return address is pushed. During that call, any push, including a call instruction's, that would store a byte outside that range is a fault, which comes before one for an access outside memory. Pops and ordinary stores aren't checked. Given no stack, a call uses the program's.
 - **Interrupts.** A routine starts with interrupts enabled, with nothing pending, and in no handler. The program's pending lines wait for the program. Lines that the routine raises are taken as usual, by the handlers that memory names, even a line that's also waiting for the program.
 - **The return.** The call ends when a `ret` of either set pops that address. The `ret` counts as an instruction, in the tally and against the limit. A jump to that address is a fault.
 - **Failures.** The call fails if the routine faults, halts, or hasn't returned within the limit.

@@ -18,6 +18,7 @@ None.
 12. No target or routine that the host calls can crash or hang it.
 13. However a call ends, the program has exactly the pending lines that it had.
 14. Nothing that a call does depends on the program's pending lines, running handlers, or whether it has interrupts enabled.
+15. No push in a call with its own stack writes outside that stack.
 
 ## Other rules
 - ISA.md is the definition of both sets, of interrupts and faults, of the assembly syntax, of modules and linking, and of the host's calls.
@@ -33,7 +34,7 @@ None.
 - A program that overwrites its return address returns to what it wrote, in the set that its top bit selects.
 - Memory can have up to 2^31 - 1 bytes, since a target's top bit isn't part of the address.
 - A label belongs to whatever is placed next, even on a later line. So one that's meant to mark the end of a table gets the alignment and the top bit of any word code that follows. `end: .space 0` keeps it a plain address.
-- An interrupt can come between the two halves of an `li`. So `li sp, …` needs interrupts disabled, if a handler uses the stack. The host's call can come there too, and pushes wherever sp points.
+- An interrupt can come between the two halves of an `li`. So `li sp, …` needs interrupts disabled, if a handler uses the stack. The host's call can come there too, whatever is disabled, so it needs a stack of its own.
 - The assembler refuses a word branch that would only reach its target by wrapping round the 31 bits of an address, though the processor runs one.
 - `assemble` accepts just the sources that would link alone, and gives the same image. So it checks an `.export` and otherwise ignores it, and it refuses an `.import`.
 - A name that's both imported and defined is reported at its first `.import`. A module's mistakes in names are only reported if it has no others, and then the earliest is.
@@ -48,3 +49,5 @@ None.
 - A routine's own interrupt is part of its call. The limit can cut its handler short, and what the handler did to the registers is undone with the rest.
 - A routine's own interrupts aren't held back by the program's critical section, or by a handler that the program is in. So a handler that both use can be entered again, and can change memory that the program is in the middle of updating.
 - A call pushes its return address before it looks at the limit or the target. So that word stays in memory even with a limit of 0, and a stack with no room is the fault that's reported first.
+- A call's own stack is only judged by the pushes that are made on it. It needn't be aligned, and nothing stops it from overlapping the image or the program's stack.
+- In a call with its own stack, a push that wraps below address 0 is outside the stack, and so is one by a handler, or by a routine that has pointed sp at a stack of its own.

@@ -37,7 +37,7 @@ That prints `8, with 7 cycles spent on crossings`. By default it costs 2 cycles 
 | `run(image, max_instructions, options)` | Runs to the halt, and returns r0 to r3, a tally and the crossings' cycles. It fails on a bad image, on a fault, or if the program doesn't halt in time |
 | `Machine.new(image, memory_size)` | Loads an image for you to drive |
 | `machine.run(max_instructions)` | Returns `:halted` or `:paused`, or fails with a fault |
-| `machine.call(target, max_instructions, arguments, prices)` | Calls a routine, and returns a report like `run`'s. The last two are optional. See [Calling a routine](#calling-a-routine) |
+| `machine.call(target, max_instructions, arguments, prices, stack)` | Calls a routine, and returns a report like `run`'s. The last three are optional. See [Calling a routine](#calling-a-routine) |
 | `machine.raise(line)` | Raises an interrupt |
 | `machine.register(r)`, `memory()`, `pc()`, `flags()`, `tally()` | Read the state |
 | `machine.set_register(r, value)`, `write(address, bytes)` | Change it |
@@ -102,7 +102,7 @@ That prints
 A host can call a routine of either set on a loaded machine, whether or not that has run yet.
 
 ```stet
-import local/duocore { Machine }
+import local/duocore { Machine, Stack }
 
 const lib_source = """
   .export sum
@@ -115,12 +115,15 @@ fn main() {
   linked = duocore.link([("lib", duocore.assemble_module(lib_source))])
   sum = linked.map.value_of("sum") else panic("lib exports it")
   var machine = Machine.new(linked.image)
-  report = machine.call(sum, max_instructions: 1000, arguments: [3, 8, 0, 0])
+  spare = Stack { start: 4096, end: 8192 }  // This program doesn't use that memory.
+  report = machine.call(sum, max_instructions: 1000, arguments: [3, 8, 0, 0], stack: spare)
   Console.print("{report.results[0]}, from {report.tally.instructions(:word)} instructions")
 }
 ```
 
 That prints `11, from 2 instructions`. The report has r0 to r3 at the return, and the tally and crossing cycles of this call alone. The host belongs to neither set, so its call and the return to it aren't crossings.
+
+**Give a call a `stack` of its own,** in memory that the program doesn't use. sp starts at its `end`, and a push that would store any byte outside it is a fault, with the problem `outside_stack`. Pops and ordinary stores aren't checked. Without one, the call pushes wherever the program's sp points, with no lower bound. Then even a call that succeeds can overwrite the program's data, as when the program is paused inside `li sp`, and a runaway recursion can overwrite its code.
 
 | If the routine | The call fails with |
 |-|-|
@@ -147,15 +150,16 @@ The rules against panics have two exceptions: a count in the tally that reaches 
 - No image and no source can make `run`, `Machine.run` or `assemble` panic or loop forever.
 - `assemble` never makes an image that's larger than `max_image_size`.
 
-**Of calling a routine,** for every machine, target, limit and arguments:
+**Of calling a routine,** for every machine, target, limit, arguments and stack:
 - `Machine.call` ends exactly as the plain processor would, started at the target with the arguments and a pushed return address, with interrupts enabled, nothing pending and no handler running. It returns that processor's r0 to r3 and its tally, priced as the caller asked, or else its fault, its halt or `not_returned`. The machine keeps that processor's memory and gains its tally. A stack with no room is a fault at the target, and nothing changes.
 - A report's tally is exactly what the machine's tally gained, and no call completes more than `max_instructions`.
 - However a call ends, the machine has the instruction, registers, flags, pending lines and running handlers that it had, and interrupts are enabled just if they were.
 - A call ends the same way, with the same report, memory and tally, whatever lines the program has pending, whatever handlers it's in, and whether or not it has interrupts enabled.
+- If a call has its own stack, a byte outside it only changes if an ordinary store writes to that byte. So no push does, including the return address's.
 - A routine returns to the host just when a `ret` pops 0xFFFFFFFF during the call, even if the routine pushed that value itself. That return isn't counted as a crossing.
 - No target or routine can make `Machine.call` panic or loop forever.
 
-Those rules don't promise that the program is unharmed. The call pushes wherever sp points, and nothing keeps the routine or its stack from overwriting the program.
+Those rules don't promise that the program is unharmed. Nothing keeps a routine's or its handlers' stores from overwriting the program, or a call's pushes if it has no stack of its own, or is given one that the program uses.
 
 **Of linking,** for every list of modules, in any order (assembler/link_rules.stet has the terms):
 - If a link succeeds, each module is where ISA.md puts it. Every use of a label gets that label's final value, with its set's bit, and a branch to a number goes to that number.
@@ -174,7 +178,7 @@ Those rules don't promise that the program is unharmed. The call pushes wherever
 - The interrupt that's due is the most urgent pending one, if interrupts are enabled and it's more urgent than every running handler. Its exit restores the set, the address and the flags that were interrupted, and enables interrupts. No other instruction can change what was saved.
 - No instruction that one set's decoder produces changes a register that only the other set can name.
 - A crossing changes no register, apart from the 4 by which a call or a return moves sp. It's counted once, under its direction and cause, and nothing else is. It costs its direction's price, and a flag translation's too if the carry reads differently on the other side, except at an interrupt's exit.
-- An instruction faults just if it's illegal or misaligned, reaches outside memory, or exits when no handler is running. It then changes nothing.
+- An instruction faults just if it's illegal or misaligned, reaches outside memory, pushes outside a call's own stack, or exits when no handler is running. It then changes nothing.
 
 ## What's only tested
 The rules above are proved of instructions once they're decoded, and the plain processor uses the package's own decoders and core. So it's only tested that each opcode stands for the operation, registers and condition that ISA.md gives it: that `rfe` is an exit, say, or that `bhi` tests for unsigned order. Apart from those rules, so is what each operation computes, and which fault is reported for code that can't be decoded. So are the default prices, and the bytes and messages that the assembler produces.

@@ -148,6 +148,11 @@ inline fn execute_current(edit cpu: Cpu, op: Op) -> Flow {
   flow = cpu.execute(op)
   prove stepped.status == status_after(flow)
   prove stepped.cpu == plain.bare(cpu)
+  prove stepped.counts == plain.counts_of(cpu.tally)
+      .plus(instructions(before.cpu.pc.isa, Int(flow is not :halted))) by {
+    cases op.action
+  }
+
   flow
 }
 

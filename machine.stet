@@ -139,6 +139,7 @@ spec fn crossing_balance(machine: Machine) -> Int {
 
 // Calls the routine at `target`, such as an export's value, with the arguments in r0 to r3. However
 // the call ends, the program is put back where it stood. Memory and the tally keep the call's work.
+// Without a `stack` of its own, it pushes wherever the program's sp points, and has no lower bound.
 pub fn Machine.call(
   edit self,
   target: u32,
@@ -184,9 +185,8 @@ pub fn Machine.call(
 
   claim instruction_count(self) - instruction_count(old self) <= max_instructions
 
-  _ = stack
   routine = Target.from_bits(target)
-  program = host_call.start(edit @cpu, routine, arguments) catch problem {
+  program = host_call.start(edit @cpu, routine, arguments, stack) catch problem {
     fail Fault { at: routine, problem }
   }
 

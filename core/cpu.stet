@@ -183,8 +183,12 @@ inline fn Cpu.keep(edit self, op: Op, outcome: Outcome) {
   if op.sets_flags { @flags = outcome.flags }
 }
 
-pub inline fn Cpu.push(edit self, value: u32) {
-  top = @registers.get(:sp) -% 4
+inline fn Cpu.push(edit self, value: u32) { @push_below(@registers.get(:sp), value, @stack) }
+
+// This sets sp last, so that a fault changes nothing.
+pub inline fn Cpu.push_below(edit self, sp: u32, value: u32, stack: Stack?) {
+  top = sp -% 4
+  if stack is some(own) and not own.has_word_at(top) { fail Problem.outside_stack(top) }
   @memory.store(top, value.le_bytes())
   @registers.set(:sp, top)
 }

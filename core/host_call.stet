@@ -5,6 +5,7 @@ import ./flags { Flags }
 import ./interrupts { Interrupts }
 import ./isa { Target }
 import ./registers { Registers }
+import ./stack { Stack }
 import ./tally { Tally }
 
 // What the program had when the call began.
@@ -18,7 +19,8 @@ pub type Suspended {
 
 // Leaves the core at the routine's start, with interrupts and a tally for this call alone. The host
 // belongs to neither set, so neither this nor `finish` is a crossing.
-pub fn start(edit cpu: Cpu, target: Target, arguments: [u32; 4]) -> Suspended fails Problem {
+pub fn start(edit cpu: Cpu, target: Target, arguments: [u32; 4], stack: Stack?) -> Suspended
+    fails Problem {
   program = Suspended {
     registers: cpu.registers,
     flags: cpu.flags,
@@ -27,12 +29,13 @@ pub fn start(edit cpu: Cpu, target: Target, arguments: [u32; 4]) -> Suspended fa
     tally: cpu.tally,
   }
 
-  cpu.push(host_return)
+  cpu.push_below(stack?.end else cpu.registers.get(:sp), host_return, stack)
   cpu.registers.set_arguments(arguments)
   cpu.pc = target
   cpu.interrupts = Interrupts.new()
   cpu.tally = tally.empty()
   cpu.is_in_host_call = true
+  cpu.stack = stack
   program
 }
 
@@ -43,4 +46,5 @@ pub fn finish(edit cpu: Cpu, take program: Suspended) {
   cpu.pc = program.pc
   tally.add(edit cpu.tally, program.tally)
   cpu.is_in_host_call = false
+  cpu.stack = none
 }
