@@ -146,6 +146,29 @@ test "each refusal has its own message" {
   expect complaint([lib, ("pad", ".space 49")]) == "the image doesn't fit in max_image_size (100)"
 }
 
+test "a word-code binary that's placed with `.inst` is called as word code" {
+  routine = "{each("", ".isa byte / ")}f: .inst 0x39000003, 0x12000000"
+  linked = link([("all", ".isa word / .export f / bl f / halt / .u8 9 / {routine}")])
+  expect linked.map.value_of("f") == 0x8000_0030 and run(linked).results[0] == 3
+}
+
+test "an image can start at an `.inst`, which needs no `.isa`" {
+  source = ".inst 0x39000003, 0x10000000"
+  linked = link([("all", source)])
+  expect entry_of(linked) == 0x8000_0024 and run(linked).results[0] == 3
+  expect duocore.assemble(source) == linked.image
+}
+
+test "a label on `.u32` is a plain address, even if its words are code" {
+  linked = link([("all", ".isa word / .export f / halt / .u8 9 / f: .u32 0x39000003, 0x12000000")])
+  expect linked.map.value_of("f") == 41
+}
+
+test "a byte-code binary is placed with `.u8`" {
+  linked = link([("all", ".isa word / bl f / halt / f: .u8 0x60, 0, 3, 0, 0, 0, 0x03")])
+  expect run(linked).results[0] == 3
+}
+
 test "only exactly one whole module can be read" {
   saved = module_of(lib.1).to_bytes()
   for size in 0..saved.size { expect Module.from_bytes(saved[..size]) fails BadModule {} }
