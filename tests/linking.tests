@@ -159,6 +159,34 @@ test "an image can start at an `.inst`, which needs no `.isa`" {
   expect duocore.assemble(source) == linked.image
 }
 
+test "any words are placed as word instructions would be, legal or not" (
+  first: u32,
+  rest: List<i32>,
+  padding: u8,
+) {
+  (isa, last) = each(("byte", "hlt"), ("word", "halt"))
+  operands = ["0x{first.hex(8)}"] + rest.map(number => "{number}")
+  start = ".export f / .export last / .isa {isa} / .space {padding} / f:"
+  by_number = "{start} .inst {operands.join(", ")} / last: {last}"
+  by_name = "{start} .isa word / {"nop / ".repeat(operands.size)}.isa {isa} / last: {last}"
+  earlier: Source = ("earlier", ".u8 1")
+  linked = link([earlier, ("lib", by_number)])
+
+  // Only the words themselves differ from the `nop`s.
+  expected = link([earlier, ("lib", by_name)])
+  var image = copy expected.image
+  for index, word in [first] + rest.map(number => u32.wrap(number)) {
+    address = entry_of(expected) - 0x8000_0000 + u32(4 * index)
+    image.store_le32(address, word)
+    for byte in address..address + 4 {
+      expect linked.map.origin_of(byte) == Origin { module: "lib", line: 5 }
+    }
+  }
+
+  expect linked.image == image
+  expect ["f", "last"].all(name => linked.map.value_of(name) == expected.map.value_of(name))
+}
+
 test "a label on `.u32` is a plain address, even if its words are code" {
   linked = link([("all", ".isa word / .export f / halt / .u8 9 / f: .u32 0x39000003, 0x12000000")])
   expect linked.map.value_of("f") == 41

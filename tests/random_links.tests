@@ -3,7 +3,7 @@
 import duocore { BadLink, BadSource, Module, Origin }
 import random { Rng }
 
-type Kind = plain | byte | word
+type Kind = plain | byte | word | word_binary
 
 // Each has its size, and a `?` where a value goes.
 const statements: List<(Kind, Text, Int)> = [
@@ -25,6 +25,7 @@ const statements: List<(Kind, Text, Int)> = [
   (:word, "strb r7, [r8-?]", 4),
   (:word, "bne ?", 4),
   (:word, "bl ?", 4),
+  (:word_binary, ".inst 0x11000000, -1", 8),
 ]
 
 // Every module's labels are `own0` and so on, and module 2 also exports them as `m2_0` and so on.
@@ -64,7 +65,7 @@ fn Operand.spelling(self) -> Text {
 
 // This takes two lines.
 fn Statement.source(self, value: Str) -> Text {
-  "{if @kind is :plain { "" } else { ".isa {@kind.name}" }}\n{@text.replace("?", value)}\n"
+  "{if @kind is :plain | :word_binary { "" } else { ".isa {@kind.name}" }}\n{@text.replace("?", value)}\n"
 }
 
 fn line_of(statement: Int) -> Int { 4 * statement + 4 }
@@ -97,7 +98,7 @@ fn lay_out(drafts: [Draft]) -> Layout {
     while layout.origins.size % 4 != 0 { layout.origins.push(none) }
     layout.gaps.push(layout.origins.size - end)
     for index, statement in draft.statements {
-      is_word = statement.kind is :word
+      is_word = statement.kind is :word | :word_binary
       while is_word and layout.origins.size % 4 != 0 { layout.origins.push(none) }
       layout.values[(draft.id, index)] = layout.origins.size + if is_word { 0x8000_0000 } else { 0 }
       layout.origins.grow_by(statement.size, (draft.id, line_of(index)))
