@@ -106,6 +106,7 @@ A label on an instruction is that instruction's target, with its set's bit, so a
 | `.entry value` | Set the entry target. Without it, the image starts at its first instruction |
 | `.vector line, value` | Set a line's handler |
 | `.u8 number, …`, `.u32 value, …` | Place data |
+| `.inst number, …` | Place each number as a word instruction, whether or not it's legal. It takes the numbers that `.u32` takes, but no labels, and neither needs nor changes the choice of `.isa` |
 | `.space number` | Place that many zero bytes |
 | `.export name` | Offer one of this source's labels to other modules and to the host |
 | `.import name` | Use another module's export wherever a label may go, whichever set it's in. Only a module can import |

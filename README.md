@@ -98,6 +98,19 @@ That prints
 | `map.value_of(name)` | Returns an export's value, or none |
 | `map.origin_of(place)` | Returns the `module` and the `line` that placed the byte at an address or a target, or none. To trace a fault, pass `fault.at.bits()` |
 
+### Old binaries
+Either firm's binary can go in a module, under a label that's exported like any other.
+
+    .export three
+    .export four
+    three: .inst 0x39000003, 0x12000000   ; Word code: mov r0, 3 and ret
+    four: .u8 0x60, 0, 4, 0, 0, 0, 0x03   ; Byte code: mov a, 4 and ret
+
+- **Word code** goes in `.inst`, as little-endian words. That aligns it, and gives its label the word set's bit. Don't use `.u32` or `.u8`: a label on data is a plain address, so the routine would be called as byte code, and might not even fault.
+- **Byte code** goes in `.u8`, since a plain address is also a target in byte code. It doesn't count as the image's first instruction, so to start there, name it as the entry.
+
+The linker doesn't change these numbers. Word code's branches hold distances, so those within one binary work wherever it lands. But a binary that holds its own addresses, as byte code's jumps and calls do, has to land where it was built to run. Link its module first, and put a `.space` before it: that module starts at address 36.
+
 ## Calling a routine
 A host can call a routine of either set on a loaded machine, whether or not that has run yet.
 

@@ -7,7 +7,7 @@ import ./encode
 import ./hole { Code, Hole, Value }
 import ./mistake { Mistake }
 import ./module { Module, Piece }
-import ./operand { is_label, parse_number, parse_operand, parse_value }
+import ./operand { is_label, parse_number, parse_operand, parse_u32, parse_value }
 
 pub data BadSource { line: Int, mistake: Mistake }
 
@@ -141,22 +141,32 @@ fn Pass.directive(edit self, name: Str, operands: [Str]) fails Mistake {
       @bind_labels()
       for text in operands { @place_u32(parse_value(text)) }
     }
+    (".inst", [_, ..]) => {
+      @begin_instruction(:word)
+      for text in operands { @append(parse_u32(text).le_bytes()) }
+    }
     (".space", [text]) => {
       @bind_labels()
       @place_space(parse_number(text, 0, max_memory_size))
     }
-    (".isa" | ".entry" | ".vector" | ".export" | ".import" | ".u8" | ".u32" | ".space", _) =>
-      fail :wrong_operands(name)
+    (
+      ".isa" | ".entry" | ".vector" | ".export" | ".import" | ".u8" | ".u32" | ".inst" | ".space",
+      _,
+    ) => fail :wrong_operands(name)
     else => fail :unknown_directive(name)
   }
 }
 
 fn Pass.instruction(edit self, mnemonic: Str, texts: [Str]) fails Mistake {
   isa = @isa else fail :no_isa
+  @begin_instruction(isa)
+  @place_code(encode.encode(mnemonic, texts.map(text => parse_operand(text, isa)), isa))
+}
+
+fn Pass.begin_instruction(edit self, isa: Isa) fails Mistake {
   if isa is :word { @advance(@end.round_up(4) - @end) }
   if @first_instruction is none { @first_instruction = Target { isa, address: u32(@end) } }
   @bind_labels(isa)
-  @place_code(encode.encode(mnemonic, texts.map(text => parse_operand(text, isa)), isa))
 }
 
 fn Pass.place_code(edit self, take code: Code) fails Mistake {

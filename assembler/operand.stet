@@ -31,12 +31,17 @@ fn parse_register(name: Str, isa: Isa) -> Operand? fails Mistake {
   register
 }
 
-// Reads a label, or a number that fits in 32 bits with or without a sign.
+// Reads a label or a number.
 pub fn parse_value(text: Str, is_negated: Bool = false) -> Value fails Mistake {
   if is_register(text) { fail :register_as_value(text) }
   if is_label(text) { return :label(text, is_negated) }
-  number = parse_number(text, -0x8000_0000, 0xffff_ffff)
-  :number(u32.wrap(if is_negated { -number } else { number }))
+  number = parse_u32(text)
+  :number(if is_negated { 0 -% number } else { number })
+}
+
+// Reads a number that fits in 32 bits with or without a sign.
+pub fn parse_u32(text: Str) -> u32 fails Mistake {
+  u32.wrap(parse_number(text, -0x8000_0000, 0xffff_ffff))
 }
 
 pub fn parse_number(text: Str, low: Int, high: Int) -> Int fails Mistake {
