@@ -383,3 +383,29 @@ test "pops and ordinary stores may leave a call's stack, and so may the program 
   expect host.machine.call(host.f, 1000, [9, 0, 0, 0], stack: spare).results == [9, 8188, 9, 0]
   host.expect_to_halt_with(:sp, (1 << 20) - 4)
 }
+
+test "a `ret` that pops the host's return address from another place doesn't end the call" {
+  (routine, count) = each(
+    ("f: bl g / mov r0, 42 / ret / g: push r0 / ret", 3),
+    ("f: pop r4 / push r0 / push r4 / ret", 4),
+    ("f: sub sp, sp, 1 / str r0, [sp] / ret", 3),
+    (".isa byte / f: push a / ret", 2),
+  )
+
+  var host = Host.alone("halt / {routine}")
+  expect host.machine.call(
+    host.f,
+    1000,
+    [0xffff_ffff, 0, 0, 0],
+    stack: each(none, some(spare)),
+  ) fails Fault { at: Target { isa: :word, address: 0x7fff_ffff }, problem: :misaligned_code }
+
+  expect Isa.all.sum(isa => host.machine.tally().instructions(isa)) == count
+  host.expect_to_halt_with(:r0, 0)
+}
+
+test "a routine may pop its return address and push it back" {
+  var host = Host.alone("halt / f: pop r4 / push r4 / ret")
+  expect host.machine.call(host.f, 1000, stack: each(none, some(spare))) succeeds
+  host.expect_to_halt_with(:r4, 0)
+}
