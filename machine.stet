@@ -174,6 +174,12 @@ pub fn Machine.call(
       and fault.problem == problem
   }
 
+  // It only succeeds if the routine has popped all that it pushed, and then its return address.
+  claim if succeeds and plain.at_routine(before, target, arguments, stack) returns start {
+    end = plain.run(state_of(start, :running), max_instructions)
+    end.cpu.registers.get(:sp) == start.registers.get(:sp) + 4
+  }
+
   // However it ends, the program has all that it needs to run on.
   claim @pc() == before.pc and @cpu.registers == before.registers and @flags() == before.flags
   claim @cpu.interrupts == before.interrupts

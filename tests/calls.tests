@@ -393,12 +393,11 @@ test "a `ret` that pops the host's return address from another place doesn't end
   )
 
   var host = Host.alone("halt / {routine}")
-  expect host.machine.call(
-    host.f,
-    1000,
-    [0xffff_ffff, 0, 0, 0],
-    stack: each(none, some(spare)),
-  ) fails Fault { at: Target { isa: :word, address: 0x7fff_ffff }, problem: :misaligned_code }
+  stack = each(none, some(spare))
+  expect host.machine.call(host.f, 1000, [0xffff_ffff, 0, 0, 0], stack: stack) fails Fault {
+    at: Target { isa: :word, address: 0x7fff_ffff },
+    problem: :misaligned_code,
+  }
 
   expect Isa.all.sum(isa => host.machine.tally().instructions(isa)) == count
   host.expect_to_halt_with(:r0, 0)

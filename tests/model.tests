@@ -26,6 +26,7 @@ pub data Model {
   crossings: [[Int; 5]; 2] = [[0; 5]; 2],
   translations: Int = 0,
   is_host_waiting: Bool = false,
+  host_sp: u32 = 0,  // What sp was before the host pushed its return address.
   stack: Stack? = none,
 }
 
@@ -62,6 +63,7 @@ pub fn Model.callee(self, target: u32, arguments: [u32; 4], stack: Stack?) -> Mo
   }
 
   if stack is some(own) { callee.sp() = own.end }
+  callee.host_sp = callee.sp()
   _ = callee.call(target, host)
   callee.byte_registers[..4].copy_from(arguments)
   callee.word_registers[..4].copy_from(arguments)
@@ -250,7 +252,7 @@ fn Model.call(edit self, target: u32, next: u32) -> Bool {
 
 fn Model.ret(edit self) -> Bool {
   target = @pop()
-  if @is_host_waiting and target == host {
+  if @is_host_waiting and target == host and @sp() == @host_sp {
     @is_host_waiting = false
     return true
   }

@@ -261,11 +261,18 @@ test "the host's calls end as they do on the model, and so do the runs between t
   gap = 0
   var rng = random.new(seed)
   for _ in 0..20 {
-    // Most stretches get an early `ret`, or few calls would return.
+    // Most stretches get an early `ret`, or few calls would return. Some push r0 just before it.
     var image = any_image(edit rng, gap)
     for stretch in 0..stretch_count {
       at = code_start + stretch * stretch_size + 4 * rng.below(6)
       if stretch % 2 == 1 { image[at + 3] = 0x12 } else { image.store_le32(at, 0x0303_0303) }
+      if rng.chance(0.2) {
+        if stretch % 2 == 1 {
+          image.store_le64(at, 0x1200_0000_2000_0000)
+        } else {
+          image[at] = 0x10
+        }
+      }
     }
 
     var pair = Pair(image, gap)
