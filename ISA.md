@@ -139,6 +139,6 @@ The host can call a target on a machine that it has loaded, before, between or a
 - **The start.** The return address 0xFFFFFFFF is pushed, and the four arguments go in r0 to r3. The other registers, the flags and memory are as the machine has them. A stack with no room is a fault at the target, and nothing changes.
 - **The stack.** The host may give the call its own stack, as a start address and an exclusive end. Then sp starts at the end, before the return address is pushed. During that call, any push, including a call instruction's, that would store a byte outside that range is a fault, which comes before one for an access outside memory. Pops and ordinary stores aren't checked. Given no stack, a call uses the program's.
 - **Interrupts.** A routine starts with interrupts enabled, with nothing pending, and in no handler. The program's pending lines wait for the program. Lines that the routine raises are taken as usual, by the handlers that memory names, even a line that's also waiting for the program.
-- **The return.** The call ends when a `ret` of either set pops that address. The `ret` counts as an instruction, in the tally and against the limit. A jump to that address is a fault.
+- **The return.** The call ends when a `ret` of either set pops that address from the place where the call pushed it. The `ret` counts as an instruction, in the tally and against the limit. Popped from anywhere else, or jumped to, that value acts as it does outside a call: it's a target in misaligned word code, and faults there. So a routine that moves its return address faults.
 - **Failures.** The call fails if the routine faults, halts, or hasn't returned within the limit.
 - **Afterwards.** However the call ends, the machine is back at its instruction, with its registers, its flags, its pending lines and its running handlers, and with interrupts enabled or not as they were. What was written to memory stays, and the tally includes the call's work. Any line that the routine left pending is dropped, with or without a handler.

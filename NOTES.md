@@ -45,7 +45,7 @@ None.
 - A saved module keeps its private labels' names, since a refused link has to name the label that doesn't fit. No other module and no map can reach them, but whoever has the bytes can read them.
 - A saved module has no checksum. Damage that leaves a well-formed module, such as a changed opcode, isn't noticed.
 - Since the host belongs to neither set, starting its call, returning to it and putting the program back are never crossings. So over many calls, the counts of crossings in the two directions can drift apart.
-- The host's return address is 0xFFFFFFFF, which no instruction's call can push. Any `ret` that pops it during the host's call ends the call, even in a handler or from another place on the stack. Going there in any other way, or outside a call, faults as misaligned word code.
+- The host's return address is 0xFFFFFFFF, which no instruction's call can push. A `ret` that pops it from the place where the call pushed it ends the call, even in a handler, and even if the routine has written that value there again.
 - A routine's own interrupt is part of its call. The limit can cut its handler short, and what the handler did to the registers is undone with the rest.
 - A routine's own interrupts aren't held back by the program's critical section, or by a handler that the program is in. So a handler that both use can be entered again, and can change memory that the program is in the middle of updating.
 - A call pushes its return address before it looks at the limit or the target. So that word stays in memory even with a limit of 0, and a stack with no room is the fault that's reported first.

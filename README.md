@@ -138,6 +138,8 @@ That prints `11, from 2 instructions`. The report has r0 to r3 at the return, an
 
 **Give a call a `stack` of its own,** in memory that the program doesn't use. sp starts at its `end`, and a push that would store any byte outside it is a fault, with the problem `outside_stack`. Pops and ordinary stores aren't checked. Without one, the call pushes wherever the program's sp points, with no lower bound. Then even a call that succeeds can overwrite the program's data, as when the program is paused inside `li sp`, and a runaway recursion can overwrite its code.
 
+A call ends when a `ret` pops the host's return address from the place where the call pushed it. So a routine that moves its return address faults, as misaligned word code at 0x7FFFFFFF.
+
 | If the routine | The call fails with |
 |-|-|
 | Faults, or the stack has no room for its return address | A `Fault`, which `map.origin_of(fault.at.bits())` traces |
@@ -169,7 +171,7 @@ The rules against panics have two exceptions: a count in the tally that reaches 
 - However a call ends, the machine has the instruction, registers, flags, pending lines and running handlers that it had, and interrupts are enabled just if they were.
 - A call ends the same way, with the same report, memory and tally, whatever lines the program has pending, whatever handlers it's in, and whether or not it has interrupts enabled.
 - If a call has its own stack, a byte outside it only changes if an ordinary store writes to that byte. So no push does, including the return address's.
-- A routine returns to the host just when a `ret` pops 0xFFFFFFFF during the call, even if the routine pushed that value itself. That return isn't counted as a crossing.
+- A routine returns to the host just when a `ret` pops 0xFFFFFFFF from the place where the call pushed it. So a call only succeeds with sp back where it began. That return isn't counted as a crossing.
 - No target or routine can make `Machine.call` panic or loop forever.
 
 Those rules don't promise that the program is unharmed. Nothing keeps a routine's or its handlers' stores from overwriting the program, or a call's pushes if it has no stack of its own, or is given one that the program uses.

@@ -93,7 +93,7 @@ pub fn at_routine(take cpu: Cpu, target: u32, arguments: [u32; 4], stack: Stack?
   cpu.registers.set(:r2, arguments[2])
   cpu.registers.set(:r3, arguments[3])
   cpu.interrupts = Interrupts.new()
-  Cpu { ..cpu, pc: Target.from_bits(target), tally: tally.empty(), is_in_host_call: true, stack }
+  Cpu { ..cpu, pc: Target.from_bits(target), tally: tally.empty(), host_return_at: top, stack }
 }
 
 pub spec data Counts { byte: SetCounts, word: SetCounts, flag_translations: Int }

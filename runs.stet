@@ -35,11 +35,12 @@ spec fn stays_stopped(state: State) -> Bool {
   state.status is :running | :returned or step(State { ..state, status: :running }) == state
 }
 
-// No step can begin the host's call or change its stack, and there's no return without one.
+// No step changes the host's call, and a return to the host has just popped what the host pushed.
 spec fn keeps_to_its_call(before: State, after: State) -> Bool {
-  after.cpu.is_in_host_call == before.cpu.is_in_host_call
+  after.cpu.host_return_at == before.cpu.host_return_at
     and after.cpu.stack == before.cpu.stack
-    and (after.status is not :returned or before.cpu.is_in_host_call)
+    and (after.status is not :returned
+      or (before.cpu.host_return_at is some(at) and after.cpu.registers.get(:sp) == at + 4))
 }
 
 pub proof fn a_run_keeps_the_rules(start: State, steps: Int) {

@@ -24,7 +24,7 @@ pub data Cpu {
   memory: Memory,
   interrupts: Interrupts = Interrupts.new(),
   tally: Tally = tally.empty(),
-  is_in_host_call: Bool = false,
+  host_return_at: u32? = none,  // During the host's call, this is where it pushed `host_return`.
 }
 
 // What comes after an instruction. `refetch` is the next address too, but the code there may have
@@ -115,10 +115,11 @@ pub inline fn Cpu.execute(edit self, op: Op) -> Flow {
       return :elsewhere
     }
     :return_from_call => {
+      popped_from = @registers.get(:sp)
       target = @pop()
 
       // The host belongs to neither set, so this is no crossing.
-      if target == host_return and @is_in_host_call { return :returned }
+      if target == host_return and @host_return_at == popped_from { return :returned }
       @go_to(Target.from_bits(target), :return_from_call)
       return :elsewhere
     }

@@ -29,12 +29,12 @@ test "a call with no room on the stack changes nothing" {
   expect cpu == before
 }
 
-test "a return only reaches the host during the host's call, and then it's no crossing" {
+test "a return only reaches the host from where its call pushed, and then it's no crossing" {
   var cpu = cpu_in(each(Isa.all))
-  cpu.is_in_host_call = each(false, true)
   cpu.push(host_return)
+  cpu.host_return_at = each(none, some(120), some(124), some(128))
   flow = cpu.execute(Op { action: :return_from_call, next: 44 })
-  if cpu.is_in_host_call {
+  if cpu.host_return_at == 124 {
     expect flow == :returned and cpu.tally == tally.empty()
   } else {
     expect flow == :elsewhere and cpu.pc.bits() == host_return

@@ -34,7 +34,7 @@ pub fn start(edit cpu: Cpu, target: Target, arguments: [u32; 4], stack: Stack?) 
   cpu.pc = target
   cpu.interrupts = Interrupts.new()
   cpu.tally = tally.empty()
-  cpu.is_in_host_call = true
+  cpu.host_return_at = cpu.registers.get(:sp)
   cpu.stack = stack
   program
 }
@@ -45,6 +45,6 @@ pub fn finish(edit cpu: Cpu, take program: Suspended) {
   cpu.flags = program.flags
   cpu.pc = program.pc
   tally.add(edit cpu.tally, program.tally)
-  cpu.is_in_host_call = false
+  cpu.host_return_at = none
   cpu.stack = none
 }

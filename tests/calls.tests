@@ -150,9 +150,9 @@ test "only a `ret` returns to the host" {
   host.expect_to_run_on()
 }
 
-test "a routine may move its return address, and return from the other set" {
-  var host = Host("f: pop r4 / push r0 / push r4 / b out / .isa byte / out: ret")
-  expect host.machine.call(host.f, 5).crossing_cycles == 3
+test "a routine may return from the other set" {
+  var host = Host("f: pop r4 / push r4 / b out / .isa byte / out: ret")
+  expect host.machine.call(host.f, 4).crossing_cycles == 3
   host.expect_to_run_on()
 }
 
