@@ -1,7 +1,8 @@
 // Runs code at the very end of the largest memory, where an address is closest to the bit that
-// selects the decoder, and has the host call a routine there. It also assembles and runs a source
-// of 300,000 lines, and links the largest image and 100,000 modules.
-import duocore { Fault, Machine, Module, Options, Origin, Target }
+// selects the decoder, and has the host call a routine and overrun a stack there. It also assembles
+// and runs a source of 300,000 lines and a binary of a million words, and links the largest image
+// and 100,000 modules.
+import duocore { Fault, Machine, Module, Options, Origin, Stack, Target }
 
 fn check(holds: Bool, what: Str) {
   if not holds { panic("failed: {what}") }
@@ -45,6 +46,20 @@ fn call_a_routine_at_the_end_of_memory() {
   panic("an inner return ended the host's call")
 }
 
+fn overrun_a_stack_at_the_end_of_memory() {
+  size = 0x7fff_ffff
+  var machine = Machine.new(duocore.assemble(".isa word\nf: bl f"), size)
+  stack = Stack { start: u32(size - 40_000_000), end: u32(size) }
+  _ = machine.call(machine.pc().bits(), 1 << 56, stack: stack) catch Fault(fault) {
+    check(fault.problem == :outside_stack(stack.start - 4), "the recursion stops at its bound")
+    check(machine.tally().instructions(:word) == 9_999_999, "it fills the whole stack")
+    check(machine.memory().le32(stack.start - 4) == 0, "the word under the stack is untouched")
+    return
+  }
+
+  panic("an endless recursion returned")
+}
+
 fn run_a_long_source() {
   var source = ""
   for n in 0..50_000 {
@@ -60,6 +75,13 @@ fn run_a_long_source() {
 
 fn shipped(name: Str, source: Str) -> (Text, Module) {
   (name, Module.from_bytes(duocore.assemble_module(source).to_bytes()))
+}
+
+fn run_a_long_binary() {
+  source = ".inst {"0x63000001, ".repeat(1_000_000)}0x10000000"  // These are `add r0, r0, 1`.
+  image = duocore.link([shipped("binary", source)]).image
+  report = duocore.run(image, 2_000_000, Options { memory_size: image.size })
+  check(report.results[0] == 1_000_000, "every word runs")
 }
 
 fn link_the_largest_image() {
@@ -98,7 +120,9 @@ fn link_many_modules() {
 fn main() {
   call_from_the_end_of_memory()
   call_a_routine_at_the_end_of_memory()
+  overrun_a_stack_at_the_end_of_memory()
   run_a_long_source()
+  run_a_long_binary()
   link_the_largest_image()
   link_many_modules()
 }
