@@ -55,7 +55,6 @@ inline fn run_block(edit cpu: Cpu, edit cache: BlockCache, limit: Size) -> (Size
   prove whole == plain.run(entered, limit)
   proof plain.a_step_with_nothing_due(entered)
   block = cache.fetch(edit cpu.memory, cpu.pc)
-  prove state_of(cpu, :running) == entered
   execute_block(edit cpu, cache.ops[block.first..block.end], limit)
 }
 

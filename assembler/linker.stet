@@ -316,6 +316,8 @@ fn Placed.write(self, edit image: List<u8>, exports: Exports) fails BadLink {
   for index, piece in @module.pieces {
     invariant written == if index == 0 { 0 } else { @module.pieces[index - 1].end() }
     invariant every done in 0..index { @module.pieces[done].end() <= written }
+
+    // The pieces that are done stay as they were linked, since each later one lies above them.
     invariant every done in 0..index { @holds_piece(image, @module.pieces[done], exports) }
 
     spec written = piece.end()
