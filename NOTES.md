@@ -50,4 +50,4 @@ None.
 - A routine's own interrupts aren't held back by the program's critical section, or by a handler that the program is in. So a handler that both use can be entered again, and can change memory that the program is in the middle of updating.
 - A call pushes its return address before it looks at the limit or the target. So that word stays in memory even with a limit of 0, and a stack with no room is the fault that's reported first.
 - A call's own stack is only judged by the pushes that are made on it. It needn't be aligned, and nothing stops it from overlapping the image or the program's stack.
-- In a call with its own stack, a push that wraps below address 0 is outside the stack, and so is one by a handler, or by a routine that has pointed sp at a stack of its own.
+- In a call with its own stack, a push that wraps below address 0 is outside the stack, and so is one by a handler, or by a routine that has pointed sp elsewhere.

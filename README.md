@@ -136,7 +136,7 @@ fn main() {
 
 That prints `11, from 2 instructions`. The report has r0 to r3 at the return, and the tally and crossing cycles of this call alone. The host belongs to neither set, so its call and the return to it aren't crossings.
 
-**Give a call a `stack` of its own,** in memory that the program doesn't use. sp starts at its `end`, and a push that would store any byte outside it is a fault, with the problem `outside_stack`. Pops and ordinary stores aren't checked. Without one, the call pushes wherever the program's sp points, with no lower bound. Then even a call that succeeds can overwrite the program's data, as when the program is paused inside `li sp`, and a runaway recursion can overwrite its code.
+**Give a call a `stack` of its own,** in memory that the program doesn't use. sp starts at its `end`, and a push that would store any byte outside it is a fault, with the problem `outside_stack`. Pops and ordinary stores aren't checked. Given no stack, the call pushes wherever the program's sp points, with no lower bound. Then even a call that succeeds can overwrite the program's data, as when the program is paused inside `li sp`, and a runaway recursion can overwrite its code.
 
 A call ends when a `ret` pops the host's return address from the place where the call pushed it. So a routine that moves its return address faults, as misaligned word code at 0x7FFFFFFF.
 
@@ -171,10 +171,10 @@ The rules against panics have two exceptions: a count in the tally that reaches 
 - However a call ends, the machine has the instruction, registers, flags, pending lines and running handlers that it had, and interrupts are enabled just if they were.
 - A call ends the same way, with the same report, memory and tally, whatever lines the program has pending, whatever handlers it's in, and whether or not it has interrupts enabled.
 - If a call has its own stack, a byte outside it only changes if an ordinary store writes to that byte. So no push does, including the return address's.
-- A routine returns to the host just when a `ret` pops 0xFFFFFFFF from the place where the call pushed it. So a call only succeeds with sp back where it began. That return isn't counted as a crossing.
+- A routine returns to the host just when a `ret` pops 0xFFFFFFFF from the place where the call pushed it. So a call only succeeds with sp back where it was before that push. That return isn't counted as a crossing.
 - No target or routine can make `Machine.call` panic or loop forever.
 
-Those rules don't promise that the program is unharmed. Nothing keeps a routine's or its handlers' stores from overwriting the program, or a call's pushes if it has no stack of its own, or is given one that the program uses.
+Those rules don't promise that the program is unharmed. A routine and its handlers can store anywhere. A call's pushes can overwrite the program too, unless it's given a stack that the program doesn't use.
 
 **Of linking,** for every list of modules, in any order (assembler/link_rules.stet has the terms):
 - If a link succeeds, each module is where ISA.md puts it. Every use of a label gets that label's final value, with its set's bit, and a branch to a number goes to that number.
@@ -198,9 +198,9 @@ Those rules don't promise that the program is unharmed. Nothing keeps a routine'
 ## What's only tested
 The rules above are proved of instructions once they're decoded, and the plain processor uses the package's own decoders and core. So it's only tested that each opcode stands for the operation, registers and condition that ISA.md gives it: that `rfe` is an exit, say, or that `bhi` tests for unsigned order. Apart from those rules, so is what each operation computes, and which fault is reported for code that can't be decoded. So are the default prices, and the bytes and messages that the assembler produces.
 
-Linking is proved of modules once they're assembled. So it's only tested that a module has the bytes, labels and open fields that its source asks for. So are which links are refused and with what reason, the entry when nothing names one, the zero for a line with no handler, the map's source lines, and which bytes `from_bytes` refuses. Random modules are linked beside a model that lays them out by itself, and pastes them into one source with numbers for labels. The memory that reading and refusing take was only measured by hand.
+Linking is proved of modules once they're assembled. So it's only tested that a module has the bytes, labels and open fields that its source asks for, including those of `.inst`. So are which links are refused and with what reason, the entry when nothing names one, the zero for a line with no handler, the map's source lines, and which bytes `from_bytes` refuses. Random modules are linked beside a model that lays them out by itself, and pastes them into one source with numbers for labels. The memory that reading and refusing take was only measured by hand.
 
-The processor's main test runs random images, which fault, overwrite their own code and take interrupts, beside an independent model that has two separate processors and copies its registers at each crossing. It runs them both packed into a small memory and spread out so that their addresses collide in the cache. Another test mixes the host's calls in with those runs.
+The processor's main test runs random images, which fault, overwrite their own code and take interrupts, beside an independent model that has two separate processors and copies its registers at each crossing. It runs them both packed into a small memory and spread out so that their addresses collide in the cache. Another test mixes the host's calls in with those runs, with and without stacks of their own.
 
 ## Speed
 On one server core, bench/main.stet measures 400 to 500 million instructions a second in either set, and 200 to 300 million in code that crosses every few instructions. A loop of 320 KB runs at about 200 million. Overwriting code that has been decoded empties the cache, so a short loop that does so on every pass runs at about 25 million. The host's call of a short routine takes about 35 ns.

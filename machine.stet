@@ -174,7 +174,7 @@ pub fn Machine.call(
       and fault.problem == problem
   }
 
-  // It only succeeds if the routine has popped all that it pushed, and then its return address.
+  // It only succeeds with its stack unwound, so that sp is just above the host's return address.
   claim if succeeds and plain.at_routine(before, target, arguments, stack) returns start {
     end = plain.run(state_of(start, :running), max_instructions)
     end.cpu.registers.get(:sp) == start.registers.get(:sp) + 4

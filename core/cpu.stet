@@ -16,6 +16,8 @@ import ./tally { Cause, Tally, count_crossing }
 pub const host_return: u32 = 0xffff_ffff
 
 // `pc` holds the current instruction set too, so assigning it is all that a crossing has to do.
+// Run bench/main.stet if you add or move a field. With some orders, the compiler lays `registers`
+// out far from the start, which slows the run loop by up to a quarter.
 pub data Cpu {
   registers: Registers,
   stack: Stack? = none,  // Pushes have to stay in this, if the host gave one to its call.
