@@ -167,7 +167,9 @@ pub proof fn a_branch_is_decoded_with_its_target(state: Cpu, op: Op) {
   require decode(state.memory.bytes, state.pc) returns op
 
   claim written_target(state)
-    == if op.action is :jump | :call { some(Int(operand(state, op))) } else { none }
+      == if op.action is :jump | :call { some(Int(operand(state, op))) } else { none } by {
+    cases state.pc.isa  // Taking the decoders one at a time spares the prover its longer search.
+  }
 }
 
 // A call, or a jump that's taken, arrives at that target. A return goes to the one that it pops,
