@@ -32,6 +32,8 @@ Each set can copy the flags to and from a register, as a status word whose other
 | The byte set | 0 | 1 | 6 | 7 | 11 |
 | The word set | 29 | 27 | 30 | 31 | 28 |
 
+A status word only keeps its meaning in the set that read it. A crossing translates the flags, but not a copy of them in a register or in memory. So after `cmp a, a` and `getf c`, word code's `msr r2` leaves Zero clear, as if the two had differed.
+
 ### Interrupts
 There are eight lines, and 0 is the most urgent. The host or an instruction raises one, and it stays pending until it's taken. Raising a line that's already pending does nothing more.
 

@@ -1,6 +1,6 @@
 // The three promises in SPEC.md, tried on assembled programs in every direction.
 import duocore { Isa, Register }
-import ./helpers { code, load, run_to_halt }
+import ./helpers { code, load, run_to_halt, source_of }
 
 const edges: [u32; 5] = [0, 1, 0x7fff_ffff, 0x8000_0000, 0xffff_ffff]
 
@@ -55,6 +55,21 @@ test "a comparison keeps its meaning, even if its flags were saved and restored,
     machine.set_register(:r1, right)
     expect machine.run(99) == :halted and machine.register(:r2) == Int(is_taken)
   }
+}
+
+fn result_of(lines: Str) -> u32 { run_to_halt(source_of(lines)).register(:r0) }
+
+test "`test` isn't a comparison, so `ja` jumps after it and `bhi` doesn't" {
+  tested = ".isa byte / mov a, 1 / test a, a"
+  expect result_of("{tested} / ja e / mov a, 0 / e: hlt") == 1
+  expect result_of("{tested} / jmp w / .isa word / w: bhi e / mov r0, 0 / e: halt") == 0
+}
+
+test "a status word only keeps its meaning in the set that read it" {
+  saved = ".isa byte / mov a, 1 / cmp a, 1 / getf c"
+  is_equal = "mov r0, 1 / beq e / mov r0, 0 / e: halt"
+  expect result_of("{saved} / add b, 1 / setf c / jmp w / .isa word / w: {is_equal}") == 1
+  expect result_of("{saved} / jmp w / .isa word / w: msr r2 / {is_equal}") == 0
 }
 
 test "one set can finish a 64-bit sum or difference that the other began" (

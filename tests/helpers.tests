@@ -14,3 +14,6 @@ pub fn run_to_halt(source: Str, memory_size: MemorySize = 1024) -> Machine {
 pub fn code(isa: Isa, byte: Str, word: Str) -> Text {
   ".isa {isa.name}\n{if isa is :byte { byte } else { word }}"
 }
+
+// A short source can be written on one line, with a ` / ` between its lines.
+pub fn source_of(lines: Str) -> Text { lines.replace(" / ", "\n") }
