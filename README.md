@@ -203,6 +203,15 @@ Linking is proved of modules once they're assembled. So it's only tested that a 
 The processor's main test runs random images, which fault, overwrite their own code and take interrupts, beside an independent model that has two separate processors and copies its registers at each crossing. It runs them both packed into a small memory and spread out so that their addresses collide in the cache. Another test mixes the host's calls in with those runs, with and without stacks of their own.
 
 ## Speed
-On one server core, bench/main.stet measures 400 to 500 million instructions a second in either set, and 200 to 300 million in code that crosses every few instructions. A loop of 320 KB runs at about 200 million. Overwriting code that has been decoded empties the cache, so a short loop that does so on every pass runs at about 25 million. The host's call of a short routine takes about 35 ns.
+On one server core, bench/main.stet measures 400 to 500 million instructions a second in either set, and 200 to 300 million in code that crosses every few instructions. The host's call of a short routine takes about 35 ns.
+
+Large loops are slower, and there's a limit past which speed collapses. The cache holds about a million decoded instructions, and each place that a branch goes to can take up to 32 of them. A loop that needs more than that is decoded again on every pass.
+
+| A loop of | Million instructions a second |
+|-|-|
+| 320 KB, with 20,000 unconditional branches | 200 |
+| 320 KB, with 20,000 taken conditional branches | 89 |
+| 528 KB, with 33,000 taken conditional branches, which overfills the cache | 6 |
+| A few instructions that overwrite their own code on every pass, which empties the cache | 25 |
 
     stet build bench/main.stet -o tmp/bench && tmp/bench
