@@ -48,19 +48,6 @@ test complaint {
   ".entry 1\n.entry 2"  => "line 2: `.entry` is defined twice"
 }
 
-test "`.inst` takes one or more numbers of 32 bits, and nothing else" {
-  (operands, mistake) = each(
-    ("", "`.inst` doesn't take these operands"),
-    ("top", "can't read the operand `top`"),
-    ("1, top", "can't read the operand `top`"),
-    ("4294967296", "the number has to be from -2147483648 to 4294967295"),
-    ("-2147483649", "the number has to be from -2147483648 to 4294967295"),
-  )
-
-  source = "top: .u8 0\n.inst {operands}"
-  expect complaint(source) == "line 2: {mistake}" and module_complaint(source) == complaint(source)
-}
-
 test "an index register isn't blamed on the other set" {
   expect complaint(".isa word\nldr r0, [r1+r2]")
     == "line 2: `r2` is a register, but only a number or a label can go here"

@@ -20,9 +20,7 @@ fn Host.alone(lines: Str, paused_after: Size = 0) -> Host {
 }
 
 fn Host.load(sources: [(Text, Text)], paused_after: Size) -> Host {
-  linked = duocore.link(sources.map(((name, source)) => {
-    (name, duocore.assemble_module(source.replace(" / ", "\n")))
-  }))
+  linked = duocore.link(sources.map(((name, source)) => { (name, helpers.module_of(source)) }))
 
   var machine = Machine.new(linked.image, 1 << 20)
   expect machine.run(paused_after) == :paused

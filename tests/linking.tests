@@ -1,9 +1,5 @@
-import duocore {
-  BadLink, BadModule, Fault, Linked, Machine, MemorySize, Module, Options, Origin, Report, Target,
-}
-
-// A module's name and its source, in which ` / ` separates lines.
-type Source = (Text, Text)
+import duocore { BadLink, BadModule, Fault, Machine, Module, Origin, Report, Target }
+import ./helpers { Source, entry_of, link, module_of, run }
 
 const app: Source =
   ("app", ".import pick / .export main / .isa byte / main: cmp a, b / call pick / done: hlt")
@@ -17,27 +13,6 @@ const reader: Source = (
 )
 
 const clock: Source = ("clock", ".vector 2, tick / .isa word / tick: adds r3, r3, 1 / rfe")
-
-fn module_of(source: Str) -> Module { duocore.assemble_module(source.replace(" / ", "\n")) }
-
-// Every link here has to end the same way if its modules are saved and read back first.
-fn link(sources: [Source], entry: Str? = none, limit: MemorySize = 0x7fff_ffff) -> Linked {
-  modules = sources.map(((name, source)) => (name, module_of(source)))
-  read_back = modules.map(((name, module)) => (name, Module.from_bytes(module.to_bytes())))
-  linked = duocore.link(modules, entry, limit) catch bad {
-    expect duocore.link(read_back, entry, limit) fails BadLink(again) and again == bad
-    fail bad
-  }
-
-  expect duocore.link(read_back, entry, limit) == linked
-  linked
-}
-
-fn run(linked: Linked, first: u32 = 0, second: u32 = 0) -> Report {
-  duocore.run(linked.image, 99, Options { arguments: [first, second, 0, 0] })
-}
-
-fn entry_of(linked: Linked) -> u32 { linked.image.load_le32(0) }
 
 test "byte code calls another module's word code, and each has its own `done`" {
   linked = link([app, lib])
@@ -144,57 +119,6 @@ test "each refusal has its own message" {
   expect complaint([("one", ".isa word / b 0x800000")])
     == "line 2 of `one`: `0x800000` is out of a branch's reach"
   expect complaint([lib, ("pad", ".space 49")]) == "the image doesn't fit in max_image_size (100)"
-}
-
-test "a word-code binary that's placed with `.inst` is called as word code" {
-  routine = "{each("", ".isa byte / ")}f: .inst 0x39000003, 0x12000000"
-  linked = link([("all", ".isa word / .export f / bl f / halt / .u8 9 / {routine}")])
-  expect linked.map.value_of("f") == 0x8000_0030 and run(linked).results[0] == 3
-}
-
-test "an image can start at an `.inst`, which needs no `.isa`" {
-  source = ".inst 0x39000003, 0x10000000"
-  linked = link([("all", source)])
-  expect entry_of(linked) == 0x8000_0024 and run(linked).results[0] == 3
-  expect duocore.assemble(source) == linked.image
-}
-
-test "any words are placed as word instructions would be, legal or not" (
-  first: u32,
-  rest: List<i32>,
-  padding: u8,
-) {
-  (isa, last) = each(("byte", "hlt"), ("word", "halt"))
-  operands = ["0x{first.hex(8)}"] + rest.map(number => "{number}")
-  start = ".export f / .export last / .isa {isa} / .space {padding} / f:"
-  by_number = "{start} .inst {operands.join(", ")} / last: {last}"
-  by_name = "{start} .isa word / {"nop / ".repeat(operands.size)}.isa {isa} / last: {last}"
-  earlier: Source = ("earlier", ".u8 1")
-  linked = link([earlier, ("lib", by_number)])
-
-  // Only the words themselves differ from the `nop`s.
-  expected = link([earlier, ("lib", by_name)])
-  var image = copy expected.image
-  for index, word in [first] + rest.map(number => u32.wrap(number)) {
-    address = entry_of(expected) - 0x8000_0000 + u32(4 * index)
-    image.store_le32(address, word)
-    for byte in address..address + 4 {
-      expect linked.map.origin_of(byte) == Origin { module: "lib", line: 5 }
-    }
-  }
-
-  expect linked.image == image
-  expect ["f", "last"].all(name => linked.map.value_of(name) == expected.map.value_of(name))
-}
-
-test "a label on `.u32` is a plain address, even if its words are code" {
-  linked = link([("all", ".isa word / .export f / halt / .u8 9 / f: .u32 0x39000003, 0x12000000")])
-  expect linked.map.value_of("f") == 41
-}
-
-test "a byte-code binary is placed with `.u8`" {
-  linked = link([("all", ".isa word / bl f / halt / f: .u8 0x60, 0, 3, 0, 0, 0, 0x03")])
-  expect run(linked).results[0] == 3
 }
 
 test "only exactly one whole module can be read" {
