@@ -1,3 +1,4 @@
+import ../tests/helpers { source_of }
 import ./linker { link }
 
 test "a label carries the set of the instruction that follows it, and one on data is an address" {
@@ -149,6 +150,35 @@ test module_complaint {
   ".vector 3, 1\n.vector 3, 1"         => "line 2: `.vector 3` is defined twice"
   ".isa word\nmov r0, 0x8000"          => "line 2: the number has to be from -32768 to 32767"
   ".isa word\nb 0x800000"              => "accepted"
+}
+
+// Returns what `assemble` says, and then what `assemble_module` does.
+fn both_complaints(lines: Str) -> (Text, Text) {
+  (complaint(source_of(lines)), module_complaint(source_of(lines)))
+}
+
+test "of two mistakes in names, an image and a module may report different ones" {
+  expect both_complaints(".isa word / b nowhere / .export gone")
+    == ("line 3: there's no label `gone` to export", "line 2: there's no label `nowhere`")
+  expect both_complaints(".u32 nowhere")
+    == (
+      "line 2: the source has no instruction to start at, and no `.entry`",
+      "line 1: there's no label `nowhere`",
+    )
+
+  no_frob = "line 3: there's no `frob` in this instruction set"
+  expect both_complaints(".isa word / b nowhere / frob") == (no_frob, no_frob)
+}
+
+test "an image judges a label's value as soon as it's known, and a module never does" {
+  too_large = "the number has to be from -32768 to 32767"
+  no_frob = "there's no `frob` in this instruction set"
+  expect both_complaints(".space 40000 / back: .u8 0 / .isa word / mov r0, back / frob")
+    == ("line 4: {too_large}", "line 5: {no_frob}")
+  expect both_complaints(".isa word / mov r0, late / frob / .space 40000 / late:")
+    == ("line 3: {no_frob}", "line 3: {no_frob}")
+  expect both_complaints(".isa word / mov r0, late / b nowhere / .space 40000 / late:")
+    == ("line 2: {too_large}", "line 3: there's no label `nowhere`")
 }
 
 test "a module's labels have to be defined or imported, but needn't fit yet" {

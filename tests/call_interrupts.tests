@@ -136,6 +136,15 @@ test "a call that ends inside a handler doesn't block that line" {
 
 // ---- A routine starts in no handler, even if the program is in one ----
 
+test "a routine can enter the handler that the program is in, and clash with its stores" {
+  handler = "h: ldr r5, [r4+200] / add r5, r5, 1 / str r5, [r4+200] / rfe"
+  var host = Host(".vector 0, h / halt / {handler} / f: swi 0 / ret")
+  host.machine.raise(0)
+  expect host.machine.run(1) == :paused
+  expect host.machine.call(host.f, 1000).tally.instructions(:word) == 6
+  expect host.machine.run(1000) == :halted and ticks(host) == 1
+}
+
 test "a routine can't exit from the program's handler" {
   program = "ldr r0, [r4+200] / add r0, r0, 1 / str r0, [r4+200] / halt"
   var host = Host(".vector 0, tick / {program} / tick: nop / f: rfe")

@@ -19,6 +19,15 @@ test "a routine may return from the other set" {
   host.expect_to_run_on()
 }
 
+test "a routine may return from its handler" {
+  var host =
+    Host("halt / f: swi 1 / mov r0, 1 / ret / .vector 1, h / .isa byte / h: mov a, 7 / ret")
+  report = host.machine.call(host.f, 1000)
+  expect report.results[0] == 7 and report.crossing_cycles == 3
+  expect report.tally.instructions(:word) == 1 and report.tally.instructions(:byte) == 2
+  host.expect_to_halt_with(:r0, 0)
+}
+
 test "a routine may pop its return address and push it back" {
   var host = Host("halt / f: pop r4 / push r4 / ret")
   expect host.machine.call(host.f, 1000, stack: each(none, some(spare))) succeeds

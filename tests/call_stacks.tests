@@ -57,6 +57,31 @@ test "a runaway recursion stops at the start of its stack" {
   host.expect_to_halt_with(:sp, 1 << 20)
 }
 
+const pushing_handler =
+  "halt / f: swi 1 / ret / .vector 1, h / .isa byte / h: push a / pop b / iret"
+
+test "a call's stack needn't be aligned, and its handlers push there too" {
+  var host = Host(pushing_handler)
+  report = host.machine.call(host.f, 1000, [9, 0, 0, 0], stack: Stack { start: 4097, end: 4105 })
+  expect report.results == [9, 9, 0, 0] and report.crossing_cycles == 5
+  expect report.tally.instructions(:word) == 2 and report.tally.instructions(:byte) == 3
+}
+
+test "a handler's push can't leave the call's stack by even a byte" {
+  var host = Host(pushing_handler)
+  stack = Stack { start: 4098, end: 4105 }
+  expect host.machine.call(host.f, 1000, [9, 0, 0, 0], stack: stack) fails Fault(fault)
+    and fault == Fault { at: Target { isa: :byte, address: 48 }, problem: :outside_stack(4097) }
+  expect host.machine.memory().le32(4097) == 0
+}
+
+test "the return address is pushed even with a limit of 0" {
+  var host = Host(pushing_handler)
+  stack = Stack { start: 4097, end: 4105 }
+  expect host.machine.call(host.f, 0, [9, 0, 0, 0], stack: stack) fails :not_returned(0)
+  expect host.machine.memory().le32(4101) == 0xffff_ffff
+}
+
 test "pops and ordinary stores may leave a call's stack, and so may the program afterwards" {
   routine = "f: mov r1, sp / str r0, [r4+200] / mov sp, 200 / pop r2 / mov sp, r1 / ret"
   var host = Host("push r0 / halt / {routine}")

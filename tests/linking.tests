@@ -32,6 +32,22 @@ test "the host may name the entry" {
   expect entry_of(link([lib, app])) == 0x8000_0024
 }
 
+test "a label belongs to whatever is placed next, even if that's empty" {
+  end = each("end:", "end: .space 0")
+  linked = link([("all", ".export end / .u8 1 / {end} / .isa word / halt")])
+  expect linked.map.value_of("end") == if end == "end:" { 0x8000_0028 } else { 37 }
+}
+
+test "an empty module is placed like any other" {
+  first: Source = ("first", ".isa byte / hlt")
+  second: Source = ("second", ".export last / .isa byte / last: hlt")
+  empty: Source = ("empty", "")
+  expect link([first, second]).map.value_of("last") == 44
+  expect link([empty, first, second]).map.value_of("last") == 48
+  expect link([first, empty, second]).map.value_of("last") == 48
+  expect link([first, empty]).image.size == 44
+}
+
 test "whether a label fits depends on where its module lands" {
   expect entry_of(link([numbers, reader])) == 0x8000_0034
   expect run(link([numbers, reader])).results == [2, 36, 48, 0]
