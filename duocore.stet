@@ -43,7 +43,7 @@ pub type Cause = tally.Cause
 pub type Prices = tally.Prices
 pub type Fault = fault.Fault
 pub type Problem = fault.Problem
-pub type BadSource = assembler.BadSource
+pub type BadSource = mistake.BadSource
 pub type Mistake = mistake.Mistake
 pub type Module = module.Module
 pub type BadModule = module.BadModule

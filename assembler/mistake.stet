@@ -44,3 +44,9 @@ pub Mistake is Shown {
     }
   }
 }
+
+pub data BadSource { line: Int, mistake: Mistake }
+
+pub BadSource is Shown {
+  fn text(self) -> Text { "line {@line}: {@mistake}" }
+}

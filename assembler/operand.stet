@@ -33,8 +33,8 @@ fn parse_register(name: Str, isa: Isa) -> Operand? fails Mistake {
 
 // Reads a label or a number.
 pub fn parse_value(text: Str, is_negated: Bool = false) -> Value fails Mistake {
-  if is_register(text) { fail :register_as_value(text) }
   if is_label(text) { return :label(text, is_negated) }
+  if is_register(text) { fail :register_as_value(text) }
   number = parse_u32(text)
   :number(if is_negated { 0 -% number } else { number })
 }
