@@ -50,7 +50,7 @@ pub BadCall is Shown {
 
 pub type Machine { cpu: Cpu, cache: BlockCache = BlockCache.new() }
   claim @cache.agrees_with(@cpu.memory)
-  claim @cpu.host_return_at is none and @cpu.stack is none
+  claim @cpu.host_call is none
 
 pub spec fn plain_state(machine: Machine) -> State { state_of(machine.cpu, :running) }
 

@@ -1,7 +1,7 @@
 // What a run has to do: take one step at a time, with no cache and no blocks. This file is only
 // here for the claims on Machine.run and Machine.call, so keep it apart from the code that it
 // judges.
-import ./core/cpu { Cpu }
+import ./core/cpu { Cpu, HostCall }
 import ./core/fault { Problem }
 import ./core/interrupts { Interrupts }
 import ./core/isa { Isa, Target }
@@ -93,7 +93,8 @@ pub fn at_routine(take cpu: Cpu, target: u32, arguments: [u32; 4], stack: Stack?
   cpu.registers.set(:r2, arguments[2])
   cpu.registers.set(:r3, arguments[3])
   cpu.interrupts = Interrupts.new()
-  Cpu { ..cpu, pc: Target.from_bits(target), tally: tally.empty(), host_return_at: top, stack }
+  cpu.host_call = HostCall { return_at: top, stack }
+  Cpu { ..cpu, pc: Target.from_bits(target), tally: tally.empty() }
 }
 
 pub spec data Counts { byte: SetCounts, word: SetCounts, flag_translations: Int }

@@ -178,7 +178,7 @@ pub proof fn a_branch_is_decoded_with_its_target(state: Cpu, op: Op) {
 pub fn control_arrives_at_its_target(edit state: Cpu, op: Op) -> Flow {
   spec before = old state
   spec is_to_host = op.action is :return_from_call
-    and before.host_return_at == before.registers.get(:sp)
+    and before.host_call?.return_at == before.registers.get(:sp)
     and top_of_stack(before) == 0xffff_ffff
 
   claim is_to_host == (succeeds and result is :returned)
@@ -239,7 +239,7 @@ spec fn problem_with(state: Cpu, op: Op) -> Problem? {
   }
 
   if op.action is :push | :call
-      and state.stack is some(stack)
+      and state.host_call?.stack is some(stack)
       and not (stack.has(address) and stack.has(address + 3)) {
     return :outside_stack(address)
   }

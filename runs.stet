@@ -37,10 +37,9 @@ spec fn stays_stopped(state: State) -> Bool {
 
 // No step changes the host's call, and a return to the host has just popped what the host pushed.
 spec fn keeps_to_its_call(before: State, after: State) -> Bool {
-  after.cpu.host_return_at == before.cpu.host_return_at
-    and after.cpu.stack == before.cpu.stack
+  after.cpu.host_call == before.cpu.host_call
     and (after.status is not :returned
-      or (before.cpu.host_return_at is some(at) and after.cpu.registers.get(:sp) == at + 4))
+      or (before.cpu.host_call?.return_at is some(at) and after.cpu.registers.get(:sp) == at + 4))
 }
 
 pub proof fn a_run_keeps_the_rules(start: State, steps: Int) {
@@ -138,7 +137,7 @@ spec fn is_at_store_to(address: Int, cpu: Cpu) -> Bool {
 
 pub proof fn only_stores_write_outside_the_stack(address: Int, start: State, steps: Int) {
   require start.status is :running, start.cpu == bare(start.cpu)
-  require start.cpu.stack is some(stack) and not stack.has(address)
+  require start.cpu.host_call?.stack is some(stack) and not stack.has(address)
   decreases steps
 
   claim keeps_byte(address, start, run(start, steps)) or stores_to(address, start, steps)
@@ -154,7 +153,7 @@ pub proof fn only_stores_write_outside_the_stack(address: Int, start: State, ste
 
 proof fn a_step_only_stores_outside_the_stack(address: Int, start: State) {
   require start.status is :running, start.cpu == bare(start.cpu)
-  require start.cpu.stack is some(stack) and not stack.has(address)
+  require start.cpu.host_call?.stack is some(stack) and not stack.has(address)
 
   claim keeps_byte(address, start, step(start))
     or is_at_store_to(address, after_due_interrupt(start.cpu).0)

@@ -15,18 +15,23 @@ import ./tally { Cause, Tally, count_crossing }
 // there, and no instruction's call can push it.
 pub const host_return: u32 = 0xffff_ffff
 
+// A call from the host that's in progress.
+pub data HostCall {
+  return_at: u32,  // Where the call pushed `host_return`.
+  stack: Stack?,   // Pushes have to stay in this, if the host gave one.
+}
+
 // `pc` holds the current instruction set too, so assigning it is all that a crossing has to do.
 // Run bench/main.stet if you add or move a field. With some orders, the compiler lays `registers`
 // out far from the start, which slows the run loop by up to a quarter.
 pub data Cpu {
   registers: Registers,
-  stack: Stack? = none,  // Pushes have to stay in this, if the host gave one to its call.
+  host_call: HostCall? = none,
   flags: Flags = Flags {},
   pc: Target,
   memory: Memory,
   interrupts: Interrupts = Interrupts.new(),
   tally: Tally = tally.empty(),
-  host_return_at: u32? = none,  // During the host's call, this is where it pushed `host_return`.
 }
 
 // What comes after an instruction. `refetch` is the next address too, but the code there may have
@@ -121,7 +126,7 @@ pub inline fn Cpu.execute(edit self, op: Op) -> Flow {
       target = @pop()
 
       // The host belongs to neither set, so this is no crossing.
-      if target == host_return and @host_return_at == popped_from { return :returned }
+      if target == host_return and @host_call?.return_at == popped_from { return :returned }
       @go_to(Target.from_bits(target), :return_from_call)
       return :elsewhere
     }
@@ -186,7 +191,9 @@ inline fn Cpu.keep(edit self, op: Op, outcome: Outcome) {
   if op.sets_flags { @flags = outcome.flags }
 }
 
-inline fn Cpu.push(edit self, value: u32) { @push_below(@registers.get(:sp), value, @stack) }
+inline fn Cpu.push(edit self, value: u32) {
+  @push_below(@registers.get(:sp), value, @host_call?.stack)
+}
 
 // This sets sp last, so that a fault changes nothing.
 pub inline fn Cpu.push_below(edit self, sp: u32, value: u32, stack: Stack?) {

@@ -32,9 +32,10 @@ test "a call with no room on the stack changes nothing" {
 test "a return only reaches the host from where its call pushed, and then it's no crossing" {
   var cpu = cpu_in(each(Isa.all))
   cpu.push(host_return)
-  cpu.host_return_at = each(none, some(120), some(124), some(128))
+  return_at: u32? = each(none, some(120), some(124), some(128))
+  cpu.host_call = return_at.map(at => HostCall { return_at: at, stack: none })
   flow = cpu.execute(Op { action: :return_from_call, next: 44 })
-  if cpu.host_return_at == 124 {
+  if return_at == 124 {
     expect flow == :returned and cpu.tally == tally.empty()
   } else {
     expect flow == :elsewhere and cpu.pc.bits() == host_return

@@ -1,5 +1,5 @@
 // Sets the program aside while the host calls a routine, and puts it back afterwards.
-import ./cpu { Cpu, host_return }
+import ./cpu { Cpu, HostCall, host_return }
 import ./fault { Problem }
 import ./flags { Flags }
 import ./interrupts { Interrupts }
@@ -34,8 +34,7 @@ pub fn start(edit cpu: Cpu, target: Target, arguments: [u32; 4], stack: Stack?) 
   cpu.pc = target
   cpu.interrupts = Interrupts.new()
   cpu.tally = tally.empty()
-  cpu.host_return_at = cpu.registers.get(:sp)
-  cpu.stack = stack
+  cpu.host_call = HostCall { return_at: cpu.registers.get(:sp), stack }
   program
 }
 
@@ -45,6 +44,5 @@ pub fn finish(edit cpu: Cpu, take program: Suspended) {
   cpu.flags = program.flags
   cpu.pc = program.pc
   tally.add(edit cpu.tally, program.tally)
-  cpu.host_return_at = none
-  cpu.stack = none
+  cpu.host_call = none
 }
