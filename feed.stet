@@ -7,17 +7,19 @@ import ./plain { Status, instructions, state_of }
 import ./sets/block_cache { BlockCache, are_current, code_stays_current, place_of }
 import ./sets/decoder { decode }
 
-// Runs until the program stops, or returns `:onward` after `limit` instructions.
-pub fn run_blocks(edit cpu: Cpu, edit cache: BlockCache, limit: Size) -> Flow fails Fault {
+// Why a run ended. A halt or a fault leaves pc at that instruction, and `returned` is to the host.
+pub type Ending = reached_limit | halted | returned | faulted(Fault)
+
+// Runs until the program stops, or has completed `limit` instructions. Run bench/main.stet if you
+// change this loop, since even inlining it has slowed word code by nearly a tenth.
+pub fn run_blocks(edit cpu: Cpu, edit cache: BlockCache, limit: Size) -> Ending {
   proved require cache.agrees_with(cpu.memory)
 
   spec whole = plain.run(state_of(old cpu, :running), limit)
 
   claim cache.agrees_with(cpu.memory)
-  claim if succeeds { whole == state_of(cpu, status_after(result)) }
-  claim if fails fault {
-    whole == state_of(cpu, :faulted(fault.problem)) and fault.at == cpu.pc
-  }
+  claim whole == state_of(cpu, status_at(result))
+  claim if result is :faulted(fault) { fault.at == cpu.pc }
 
   var left = limit
   while left > 0 {
@@ -26,14 +28,21 @@ pub fn run_blocks(edit cpu: Cpu, edit cache: BlockCache, limit: Size) -> Flow fa
     decreases left
 
     (count, flow) = run_block(edit cpu, edit cache, left) catch problem {
-      fail Fault { at: cpu.pc, problem }
+      return :faulted(Fault { at: cpu.pc, problem })
     }
 
-    if flow is :halted | :returned { return flow }
+    if flow is :halted | :returned { return ending_after(flow) }
     left -= count
   }
 
-  :onward
+  :reached_limit
+}
+
+// How a run ends, if this is what its last instruction led to.
+table ending_after(flow: Flow) -> Ending {
+  :halted                           => :halted
+  :returned                         => :returned
+  :onward or :refetch or :elsewhere => :reached_limit
 }
 
 inline fn run_block(edit cpu: Cpu, edit cache: BlockCache, limit: Size) -> (Size, Flow) {
@@ -155,7 +164,16 @@ inline fn execute_current(edit cpu: Cpu, op: Op) -> Flow {
   flow
 }
 
-pub spec fn status_after(flow: Flow) -> Status {
+pub spec fn status_at(ending: Ending) -> Status {
+  match ending {
+    :halted => :halted
+    :returned => :returned
+    :reached_limit => :running
+    :faulted(fault) => :faulted(fault.problem)
+  }
+}
+
+spec fn status_after(flow: Flow) -> Status {
   match flow {
     :halted => :halted
     :returned => :returned

@@ -124,7 +124,12 @@ pub fn Machine.run(edit self, max_instructions: Size) -> Stop fails Fault {
   claim crossing_balance(self) == crossing_balance(old self)
 
   proof runs.a_run_keeps_the_rules(state_of(@cpu, :running), max_instructions)
-  if run_blocks(edit @cpu, edit @cache, max_instructions) is :halted { :halted } else { :paused }
+  match run_blocks(edit @cpu, edit @cache, max_instructions) {
+    :reached_limit => :paused
+    :halted => :halted
+    :faulted(fault) => fail fault
+    :returned => never  // The host has no call in progress.
+  }
 }
 
 spec fn instruction_count(machine: Machine) -> Int {
@@ -197,17 +202,14 @@ pub fn Machine.call(
   }
 
   proof runs.a_run_keeps_the_rules(state_of(@cpu, :running), max_instructions)
-  flow = run_blocks(edit @cpu, edit @cache, max_instructions) catch fault {
-    host_call.finish(edit @cpu, program)
-    fail fault
-  }
-
+  ending = run_blocks(edit @cpu, edit @cache, max_instructions)
   (report, stopped_at) = (Report.new(@cpu, prices), @cpu.pc)
   host_call.finish(edit @cpu, program)
-  match flow {
+  match ending {
     :returned => report
+    :faulted(fault) => fail fault
     :halted => fail BadCall.halted(stopped_at)
-    else => fail BadCall.not_returned(max_instructions)
+    :reached_limit => fail BadCall.not_returned(max_instructions)
   }
 }
 

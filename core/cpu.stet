@@ -26,11 +26,11 @@ pub data HostCall {
 // out far from the start, which slows the run loop by up to a quarter.
 pub data Cpu {
   registers: Registers,
-  host_call: HostCall? = none,
   flags: Flags = Flags {},
   pc: Target,
   memory: Memory,
   interrupts: Interrupts = Interrupts.new(),
+  host_call: HostCall? = none,
   tally: Tally = tally.empty(),
 }
 
