@@ -18,7 +18,7 @@ import ./core/flags
 import ./core/header
 import ./core/isa
 import ./core/memory
-import ./core/registers { argument_registers }
+import ./core/registers
 import ./core/stack
 import ./core/tally
 import ./machine { default_memory_size, plain_state }
@@ -78,12 +78,7 @@ pub fn run(image: [u8], max_instructions: Size, options: Options = Options {}) -
   claim if load(image, options) returns start {
     end = plain.run(plain_state(start), max_instructions)
     match end.status {
-      :halted => succeeds
-        and (every index, register in [Register.r0, :r1, :r2, :r3] {
-          result.results[index] == end.cpu.registers.get(register)
-        })
-        and plain.counts_of(result.tally) == end.counts
-        and result.crossing_cycles == result.tally.crossing_cycles(options.prices)
+      :halted => succeeds and machine.is_report_of(result, end, options.prices)
       :faulted(problem) => fails Fault(fault) and fault == Fault { at: end.cpu.pc, problem }
       :running => fails StillRunning
       :returned => false
@@ -115,10 +110,7 @@ fn load(image: [u8], options: Options) -> Machine fails BadImage {
   }
 
   var processor = Machine.new(image, options.memory_size)
-  for index, register in argument_registers {
-    processor.set_register(register, options.arguments[index])
-  }
-
+  machine.set_arguments(edit processor, options.arguments)
   processor
 }
 

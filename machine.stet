@@ -213,12 +213,17 @@ pub fn Machine.call(
   }
 }
 
-spec fn is_report_of(report: Report, end: State, prices: Prices) -> Bool {
+pub spec fn is_report_of(report: Report, end: State, prices: Prices) -> Bool {
   plain.counts_of(report.tally) == end.counts
     and report.crossing_cycles == report.tally.crossing_cycles(prices)
     and every index, register in [Register.r0, :r1, :r2, :r3] {
       report.results[index] == end.cpu.registers.get(register)
     }
+}
+
+// These two are for `duocore.run`. They aren't methods, so that the package's users don't get them.
+pub fn set_arguments(edit machine: Machine, arguments: [u32; 4]) {
+  machine.cpu.registers.set_arguments(arguments)
 }
 
 // Reports on all that a machine has run.
