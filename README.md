@@ -151,7 +151,7 @@ A routine has interrupts of its own. It starts with them enabled, with nothing p
 However the call ends, the machine is back where it stood, with its registers, flags and interrupts, ready to run on. What the routine wrote to memory stays, and the machine's tally includes its work. A call can still harm the program, as [What's proved](#whats-proved) explains.
 
 ## What's proved
-Runs and calls are proved against a *plain processor* (plain.stet), which has no cache. At each step it takes any interrupt that's due, and then decodes and executes the one instruction that's in memory now.
+Runs and calls are proved against a *plain processor* (proved/plain.stet), which has no cache. At each step it takes any interrupt that's due, and then decodes and executes the one instruction that's in memory now.
 
 The rules against panics have two exceptions: a count in the tally that reaches 2^63, which is the package's only panic, and the host running out of memory.
 
@@ -185,7 +185,7 @@ Those rules don't promise that the program is unharmed. A routine and its handle
 - A module that's saved and read back is the same module, so it links to the same image and map.
 - No source, bytes or list of modules can make `assemble_module`, `to_bytes`, `from_bytes` or `link` panic or loop forever. `link` never makes an image that's larger than `max_image_size`.
 
-**Of single instructions and interrupts,** for every state (most of these are in proved.stet):
+**Of single instructions and interrupts,** for every state (most of these are in proved/):
 - After a comparison, or a subtraction that sets the flags (other than `sbb` and `sbcs`), the tests for equality and for signed and unsigned order give the true answer in either set. A conditional jump goes the same way if control has crossed in between, or an interrupt has been taken and exited. Only arithmetic, a write of the status word or an exit changes the flags.
 - Either set can finish a 64-bit sum or difference that the other began. A set that reads its status word and later writes it back gets the same flags.
 - Each instruction is decoded with the size that ISA.md gives it, and each jump and call with its target. A taken jump, a call, a return and an interrupt arrive at their target, in the set that its top bit selects, except that a return to the host ends its call.

@@ -22,7 +22,7 @@ import ./core/registers
 import ./core/stack
 import ./core/tally
 import ./machine { default_memory_size, plain_state }
-import ./plain
+import ./proved/plain
 
 pub type Machine = machine.Machine
 pub type Stop = machine.Stop

@@ -3,7 +3,7 @@ import ./core/cpu { Cpu, Flow }
 import ./core/fault { Fault }
 import ./core/op { Op }
 import ./core/tally { count_instructions }
-import ./plain { Status, instructions, state_of }
+import ./proved/plain { Status, instructions, state_of }
 import ./sets/block_cache { BlockCache, are_current, code_stays_current, place_of }
 import ./sets/decoder { decode }
 

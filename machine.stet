@@ -10,8 +10,8 @@ import ./core/registers { Register, argument_registers, can_name }
 import ./core/stack { Stack }
 import ./core/tally { Prices, Tally }
 import ./feed { run_blocks }
-import ./plain { State, state_of }
-import ./runs
+import ./proved/plain { State, state_of }
+import ./proved/runs
 import ./sets/block_cache { BlockCache }
 
 pub const default_memory_size = 1 << 20

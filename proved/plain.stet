@@ -1,13 +1,13 @@
 // What a run has to do: take one step at a time, with no cache and no blocks. This file is only
 // here for the claims on Machine.run and Machine.call, so keep it apart from the code that it
 // judges.
-import ./core/cpu { Cpu, HostCall }
-import ./core/fault { Problem }
-import ./core/interrupts { Interrupts }
-import ./core/isa { Isa, Target }
-import ./core/stack { Stack }
-import ./core/tally { Tally, count_instructions }
-import ./sets/decoder { decode }
+import ../core/cpu { Cpu, HostCall }
+import ../core/fault { Problem }
+import ../core/interrupts { Interrupts }
+import ../core/isa { Isa, Target }
+import ../core/stack { Stack }
+import ../core/tally { Tally, count_instructions }
+import ../sets/decoder { decode }
 
 pub type Status = running | halted | returned | faulted(Problem)
 

@@ -1,8 +1,8 @@
 // The rules that hold over any number of plain steps, and so over any run and any host's call.
-import ./core/cpu { Cpu }
-import ./core/registers { Register, can_name }
+import ../core/cpu { Cpu }
+import ../core/registers { Register, can_name }
 import ./plain { SetCounts, State, after_due_interrupt, after_instruction, bare, run, step }
-import ./sets/decoder { decode }
+import ../sets/decoder { decode }
 
 // Only a set that has completed an instruction can have changed its own registers.
 spec fn keeps_idle_registers(before: State, after: State) -> Bool {
