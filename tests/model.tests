@@ -1,6 +1,6 @@
-// A plain processor, written from ISA.md, that shares no logic with the package. It's built the
-// other way round: each set has its own registers and its own interpreter, and a crossing copies
-// the shared registers and rewrites the carry.
+// The tests' model of the processor, written from ISA.md, which shares no logic with the package.
+// It's built the other way round: each set has its own registers and its own interpreter, and a
+// crossing copies the shared registers and rewrites the carry.
 import duocore { Cause, Problem, Stack }
 
 pub data Status {

@@ -121,14 +121,14 @@ fn any_stack(edit rng: Rng) -> Stack? {
   Stack { start: u32.wrap(end + 2 - rng.below(20)), end: u32(end) }
 }
 
-data Pair { machine: Machine, plain: Model, gap: Size }
+data Pair { machine: Machine, model: Model, gap: Size }
 
 fn Pair.new(image: [u8], gap: Size) -> Pair {
   memory_size = spread(packed_size, gap)
   memory = image + List.filled(memory_size - image.size, u8(0))
   Pair {
     machine: Machine.new(image, memory_size),
-    plain: Model { memory, pc: image.load_le32(0) },
+    model: Model { memory, pc: image.load_le32(0) },
     gap,
   }
 }
@@ -136,14 +136,14 @@ fn Pair.new(image: [u8], gap: Size) -> Pair {
 fn Pair.refill_registers(edit self, edit rng: Rng) {
   for number, register in Register.all {
     value = if register is :sp {
-      u32(@plain.memory.size - rng.below(9))
+      u32(@model.memory.size - rng.below(9))
     } else {
       any_value(edit rng, @gap)
     }
 
     @machine.set_register(register, value)
-    if number < 16 { @plain.word_registers[number] = value }
-    if byte_view.find(register) is some(index) { @plain.byte_registers[index] = value }
+    if number < 16 { @model.word_registers[number] = value }
+    if byte_view.find(register) is some(index) { @model.byte_registers[index] = value }
   }
 }
 
@@ -151,7 +151,7 @@ const byte_view: [Register; 8] = [:r0, :r1, :r2, :r3, :x, :y, :z, :sp]
 
 fn Pair.raise(edit self, line: Int) {
   @machine.raise(line)
-  @plain.pending[line] = true
+  @model.pending[line] = true
 }
 
 // Returns whether the program can go on.
@@ -161,20 +161,20 @@ fn Pair.run(edit self, count: Size) -> Bool {
     "{fault.problem}"
   }
 
-  expect ending == run_model(edit @plain, count)
+  expect ending == run_model(edit @model, count)
   @expect_same()
   ending == "paused"
 }
 
 fn Pair.call(edit self, target: u32, count: Size, arguments: [u32; 4], stack: Stack?) {
-  var callee = @plain.callee(target, arguments, stack) catch problem {
+  var callee = @model.callee(target, arguments, stack) catch problem {
     expect @machine.call(target, count, arguments, stack: stack) fails Fault(fault)
       and fault == Fault { at: Target.from_bits(target), problem }
     return
   }
 
   ending = run_model(edit callee, count)
-  @plain.keep_work_of(callee)
+  @model.keep_work_of(callee)
   report = @machine.call(target, count, arguments, stack: stack) catch failure {
     expect match failure {
       Fault(fault) => ending == "{fault.problem}" and fault.at.bits() == callee.pc
@@ -190,12 +190,12 @@ fn Pair.call(edit self, target: u32, count: Size, arguments: [u32; 4], stack: St
   expect_same_counts(report.tally, callee)
 }
 
-fn run_model(edit plain: Model, count: Size) -> Text {
-  is_call = plain.is_host_waiting
+fn run_model(edit model: Model, count: Size) -> Text {
+  is_call = model.is_host_waiting
   for _ in 0..count {
-    is_running = plain.step() catch problem { return "{problem}" }
+    is_running = model.step() catch problem { return "{problem}" }
     if not is_running { return "halted" }
-    if is_call and not plain.is_host_waiting { return "returned" }
+    if is_call and not model.is_host_waiting { return "returned" }
   }
 
   "paused"
@@ -203,8 +203,8 @@ fn run_model(edit plain: Model, count: Size) -> Text {
 
 fn Pair.expect_same(self) {
   flags = @machine.flags()
-  expect @machine.pc().bits() == @plain.pc and @machine.memory() == @plain.memory
-  expect @plain.status == Status {
+  expect @machine.pc().bits() == @model.pc and @machine.memory() == @model.memory
+  expect @model.status == Status {
     z: flags.zero,
     n: flags.negative,
     v: flags.overflow,
@@ -214,27 +214,28 @@ fn Pair.expect_same(self) {
 
   for number, register in Register.all {
     expected = match byte_view.find(register) {
-      some(index) if number >= 16 or not @plain.is_word() => @plain.byte_registers[index]
-      else => @plain.word_registers[number]
+      some(index) if number >= 16 or not @model.is_word() => @model.byte_registers[index]
+      else => @model.word_registers[number]
     }
 
     expect @machine.register(register) == expected
   }
 
-  expect_same_counts(@machine.tally(), @plain)
+  expect_same_counts(@machine.tally(), @model)
 }
 
-fn expect_same_counts(tally: Tally, plain: Model) {
-  expect tally.flag_translations == plain.translations
+fn expect_same_counts(tally: Tally, model: Model) {
+  expect tally.flag_translations == model.translations
   for index, isa in Isa.all {
-    expect tally.instructions(isa) == plain.instructions[index]
-    expect Cause.all.map(cause => tally.crossings(isa, cause)) == plain.crossings[index]
+    expect tally.instructions(isa) == model.instructions[index]
+    expect Cause.all.map(cause => tally.crossings(isa, cause)) == model.crossings[index]
   }
 }
 
 test "random images run as they do on the model" (seed: u64) { compare_runs(seed, gap: 0) }
 
-test "so do images whose stretches all start at the same shortcut of the cache" (seed: u64) {
+test "random images whose code collides in the cache run as they do on the model" (seed: u64) {
+  // Every stretch starts at the same one of the cache's shortcuts.
   compare_runs(seed, gap: recent_size - stretch_size)
 }
 
@@ -251,13 +252,13 @@ fn compare_runs(seed: u64, gap: Size) {
       at = pair.machine.pc()
       patch = any_jump(edit rng, gap, at.isa is :word, at.address)
       pair.machine.write(at.address, patch) catch _ { break }
-      pair.plain.memory[at.address..patch.size + at.address].copy_from(patch)
+      pair.model.memory[at.address..patch.size + at.address].copy_from(patch)
       pair.refill_registers(edit rng)
     }
   }
 }
 
-test "the host's calls end as they do on the model, and so do the runs between them" (seed: u64) {
+test "random calls, and the runs between them, end as they do on the model" (seed: u64) {
   gap = 0
   var rng = random.new(seed)
   for _ in 0..20 {
@@ -308,7 +309,7 @@ test "every opcode does what the model does" (seed: u64) {
     pair.refill_registers(edit rng)
     status = u32.wrap(rng.next())
     pair.machine.set_register(:r0, status)
-    (pair.plain.byte_registers[0], pair.plain.word_registers[0]) = (status, status)
+    (pair.model.byte_registers[0], pair.model.word_registers[0]) = (status, status)
     _ = pair.run(2)
   }
 }

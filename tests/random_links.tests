@@ -3,14 +3,14 @@
 import duocore { BadLink, BadSource, Module, Origin }
 import random { Rng }
 
-type Kind = plain | byte | word | word_binary
+type Kind = not_code | byte | word | word_binary
 
 // Each has its size, and a `?` where a value goes.
 const statements: List<(Kind, Text, Int)> = [
-  (:plain, ".u8 1, 2, 3", 3),
-  (:plain, ".u32 7, ?", 8),
-  (:plain, ".space 0", 0),
-  (:plain, ".space 32700", 32700),
+  (:not_code, ".u8 1, 2, 3", 3),
+  (:not_code, ".u32 7, ?", 8),
+  (:not_code, ".space 0", 0),
+  (:not_code, ".space 32700", 32700),
   (:byte, "nop", 1),
   (:byte, "call ?", 5),
   (:byte, "add a, ?", 6),
@@ -65,7 +65,7 @@ fn Operand.spelling(self) -> Text {
 
 // This takes two lines.
 fn Statement.source(self, value: Str) -> Text {
-  "{if @kind is :plain | :word_binary { "" } else { ".isa {@kind.name}" }}\n{@text.replace("?", value)}\n"
+  "{if @kind is :not_code | :word_binary { "" } else { ".isa {@kind.name}" }}\n{@text.replace("?", value)}\n"
 }
 
 fn line_of(statement: Int) -> Int { 4 * statement + 4 }
@@ -167,7 +167,7 @@ test "random modules in a random order link as the model does" {
   expect 200 < links < 500
 }
 
-test "so do the modules of other seeds" (seed: u64) {
+test "random modules link as the model does, from any seed" (seed: u64) {
   var rng = random.new(seed)
   _ = compare_with_model(random_drafts(edit rng))
 }
