@@ -1,12 +1,19 @@
 # duocore
 
-A Stet package that emulates one processor with two instruction sets. The *byte set* has byte-sized opcodes, and its carry means "borrowed". The *word set* has fixed 32-bit words, and its carry means "didn't borrow". The top bit of every branch target selects the decoder, so jumps, calls, returns and interrupts cross in either direction. Both sets work on one register file, which a crossing never copies.
+Two imaginary firms have merged, and their old binaries need to call each other on one processor. This Stet package emulates that processor. It assembles, links and runs programs that mix the two firms' code, and reports their results and what it cost to cross between the two.
 
-The package assembles, links and runs mixed images, calls their routines, and reports their results and what their crossings cost. [ISA.md](ISA.md) describes both sets, their assembly language and the rules of linking and calling.
+One firm wrote for the *byte set*, which has byte-sized opcodes, and whose carry means "borrowed". The other wrote for the *word set*, which has fixed 32-bit words, and whose carry means "didn't borrow". The top bit of every branch target selects the decoder, so jumps, calls, returns and interrupts can all cross in either direction. Both sets work on one register file, which a crossing never copies.
 
-## Using it
+[ISA.md](ISA.md) defines both sets, their assembly language and the rules of linking and calling. [NOTES.md](NOTES.md) has the rules that must always hold, and the finer points. The *host* in these pages is your program, which imports the package.
 
+## Running a program
+Make a project, and add the package to it.
+
+    stet new larger tool empty
+    cd larger
     stet add path/to/this/folder local/duocore
+
+Put this in src/main.stet, and run it with `stet run src/main.stet`.
 
 ```stet
 import local/duocore { Options }
@@ -29,21 +36,21 @@ fn main() {
 }
 ```
 
-That prints `8, with 7 cycles spent on crossings`. By default it costs 2 cycles to enter word code, 3 to enter byte code, and 1 more if the carry has to be inverted. `Options` can set other `prices`, and a `memory_size` other than 1 MiB.
+That prints `8, with 7 cycles spent on crossings`. By default it costs 2 cycles to enter word code, and 3 to enter byte code. A crossing costs 1 more if the flags came from a subtraction, since the carry has to be inverted, whether or not the other side reads it. An interrupt's exit never pays that, as it restores the resumed set's own flags. `Options` can set other `prices`, and a `memory_size` other than 1 MiB.
 
 | Call | What it does |
 |-|-|
 | `assemble(source, max_image_size)` | Returns an image, or fails with the line and its mistake. Pass the limit if you don't trust the source, since without it one `.space` can ask for 2 GiB |
-| `run(image, max_instructions, options)` | Runs to the halt, and returns r0 to r3, a tally and the crossings' cycles. It fails on a bad image, on a fault, or if the program doesn't halt in time |
+| `run(image, max_instructions, options)` | Runs to the halt, and returns r0 to r3, a tally and the crossings' cycles. It fails on an image that's shorter than its header or larger than memory, on a fault, or if the program doesn't halt in time |
 | `Machine.new(image, memory_size)` | Loads an image for you to drive |
-| `machine.run(max_instructions)` | Returns `:halted` or `:paused`, or fails with a fault |
+| `machine.run(max_instructions)` | Returns `:halted`, or `:paused` after exactly that many instructions, or fails with a fault |
 | `machine.call(target, max_instructions, arguments, prices, stack)` | Calls a routine, and returns a report like `run`'s. The last three are optional. See [Calling a routine](#calling-a-routine) |
 | `machine.raise(line)` | Raises an interrupt |
 | `machine.register(r)`, `memory()`, `pc()`, `flags()`, `tally()` | Read the state |
-| `machine.set_register(r, value)`, `write(address, bytes)` | Change it |
+| `machine.set_register(r, value)`, `write(address, bytes)` | Change it. A `write` stores all of its bytes or none |
 | `tally.crossings(into, cause)`, `instructions(isa)`, `flag_translations`, `crossing_cycles(prices)` | Break down a run's work and costs |
 
-demo/main.stet drives a Machine: a byte-code sort calls a word-code comparison while a clock interrupts them both.
+demo/main.stet drives a Machine: a byte-code sort calls a word-code comparison while a clock interrupts them both. Run it from this folder.
 
     stet build demo/main.stet -o tmp/demo && tmp/demo
 
@@ -148,59 +155,46 @@ A call ends when a `ret` pops the host's return address from the place where the
 
 A routine has interrupts of its own. It starts with them enabled, with nothing pending and in no handler, and any line that it leaves pending is dropped. A line that a device raised waits for the program.
 
-However the call ends, the machine is back where it stood, with its registers, flags and interrupts, ready to run on. What the routine wrote to memory stays, and the machine's tally includes its work. A call can still harm the program, as [What's proved](#whats-proved) explains.
+However the call ends, the machine is back where it stood, with its registers, flags and interrupts, ready to run on. What the routine wrote to memory stays, and the machine's tally includes its work. So a call can still harm the program, since a routine and its handlers can store anywhere.
 
 ## What's proved
-Runs and calls are proved against a *plain processor* (proved/plain.stet), which has no cache. At each step it takes any interrupt that's due, and then decodes and executes the one instruction that's in memory now.
+### The three promises
+SPEC.md makes three promises. Each is proved for every state of the processor, of instructions once they've been decoded.
 
-The rules against panics have two exceptions: a count in the tally that reaches 2^63, which is the package's only panic, and the host running out of memory.
+1. **A comparison keeps its meaning when the other set tests its flags.** Until other arithmetic, a write of the status word or a handler's exit replaces those flags, the tests for equality and for signed and unsigned order give the true answer in either set. That holds even if an interrupt is taken and exited in between. Either set can also finish a 64-bit sum or difference that the other began. A status word is only promised to give the flags back to the set that read it. The claims are in [proved/comparisons.stet](proved/comparisons.stet).
+2. **Returns and interrupt exits resume in the right set.** A return resumes just after its call, if the word that the call pushed is on top of the stack. An exit restores the set, the address and the flags that were interrupted. Jumps, calls and interrupts arrive in the set that their target selects. The claims are in [proved/control.stet](proved/control.stet).
+3. **Registers that only one side can name survive the other side's code.** No instruction that one set's decoder produces changes a register that only the other set can name. The claims are on `decode` in [sets/decoder.stet](sets/decoder.stet) and `Cpu.execute` in [core/cpu.stet](core/cpu.stet), and for a whole run on `Machine.run` in [machine.stet](machine.stet).
 
-**Of whole runs,** for every image, and whatever the host has done to the machine:
-- `Machine.run` ends exactly as the plain processor would. That covers the registers, flags, memory, pending interrupts, tally and any fault. So the cache never shows, and the rules for single instructions below hold at every step of a run.
-- `run` returns that processor's r0 to r3 and its tally, priced as the caller asked, or else its fault or `StillRunning`. It refuses an image only if it's shorter than a header or larger than memory.
-- A register only changes during a run if a set that can name it completes an instruction.
-- A pause comes after exactly `max_instructions`, by the tally.
-- A run's crossings into the two sets are equal in number, apart from one more into the set that it ends in, if it began in the other.
-- `Machine.new` starts with the image, the entry, the registers, the flags and the state of interrupts that ISA.md gives. `write` stores all of its bytes or none. `raise` and `set_register` change just what they name.
-- No image and no source can make `run`, `Machine.run` or `assemble` panic or loop forever.
-- `assemble` never makes an image that's larger than `max_image_size`.
+Those rules hold at every step of a real run, because `run`, `Machine.run` and `Machine.call` are proved to end exactly as a *plain processor* would. That one, in [proved/plain.stet](proved/plain.stet), has no cache. At each step it takes any interrupt that's due, and then decodes and executes the instruction that's in memory now.
 
-**Of calling a routine,** for every machine, target, limit, arguments and stack:
-- `Machine.call` ends exactly as the plain processor would, started at the target with the arguments and a pushed return address, with interrupts enabled, nothing pending and no handler running. It returns that processor's r0 to r3 and its tally, priced as the caller asked, or else its fault, its halt or `not_returned`. The machine keeps that processor's memory and gains its tally. A stack with no room is a fault at the target, and nothing changes.
-- A report's tally is exactly what the machine's tally gained, and no call completes more than `max_instructions`.
-- However a call ends, the machine has the instruction, registers, flags, pending lines and running handlers that it had, and interrupts are enabled just if they were.
-- A call ends the same way, with the same report, memory and tally, whatever lines the program has pending, whatever handlers it's in, and whether or not it has interrupts enabled.
-- If a call has its own stack, a byte outside it only changes if an ordinary store writes to that byte. So no push does, including the return address's.
-- A routine returns to the host just when a `ret` pops 0xFFFFFFFF from the place where the call pushed it. So a call only succeeds with sp back where it was before that push. That return isn't counted as a crossing.
-- No target or routine can make `Machine.call` panic or loop forever.
+### The other proved rules
+| Subject | What's proved | Where the claims are |
+|-|-|-|
+| Crossings | A crossing changes no register, apart from a call's or a return's move of sp. It's counted once and costs its price, and nothing else is counted as one. | proved/crossings.stet |
+| Faults | A decoded instruction faults just when ISA.md says that it does, and then it changes nothing. | proved/faults.stet, `Cpu.execute` |
+| Interrupts | The line that's due is the most urgent pending one, if interrupts are enabled and it's more urgent than every running handler. | core/interrupts.stet |
+| The host's calls | A call's report has just that call's work, and the program gets back its place, registers, flags and interrupts. The call doesn't depend on the program's interrupts, and only succeeds with its stack unwound. If it has a stack of its own, no push writes outside that. | `Machine.call`, proved/host_calls.stet |
+| Linking | If a link succeeds, each module is where ISA.md puts it. Each use of a label, each export and each `.vector` has its final value, and so does the host's entry, or else the `.entry`. The gaps are zero, and the map has no private name. The rest of a module's bytes are unchanged, with an exception for `li` that's given below. | `link` in assembler/linker.stet |
+| Saved modules | A module that's saved and read back is the same module. | proved/saved_modules.stet |
+| Bad input | Nothing can make assembling, saving, reading, linking, running or calling panic or loop forever, unless a count in the tally reaches 2^63 or the host runs out of memory. No image is larger than `max_image_size`. | duocore.stet, machine.stet, assembler/module.stet |
 
-Those rules don't promise that the program is unharmed. A routine and its handlers can store anywhere. A call's pushes can overwrite the program too, unless it's given a stack that the program doesn't use.
-
-**Of linking,** for every list of modules, in any order (assembler/link_rules.stet has the terms):
-- If a link succeeds, each module is where ISA.md puts it. Every use of a label gets that label's final value, with its set's bit, and a branch to a number goes to that number.
-- The rest of a module's bytes are unchanged. For an `li` of a label, it's only tested that its first word keeps its opcode and register.
-- After the header, every byte that isn't a module's code or data is zero.
-- The header has the final value of each `.vector`, and of the host's entry or else the `.entry`.
-- The map gives every export's final value, and nothing for any other name.
-- A module that's saved and read back is the same module, so it links to the same image and map.
-- No source, bytes or list of modules can make `assemble_module`, `to_bytes`, `from_bytes` or `link` panic or loop forever. `link` never makes an image that's larger than `max_image_size`.
-
-**Of single instructions and interrupts,** for every state (most of these are in proved/):
-- After a comparison, or a subtraction that sets the flags (other than `sbb` and `sbcs`), the tests for equality and for signed and unsigned order give the true answer in either set. A conditional jump goes the same way if control has crossed in between, or an interrupt has been taken and exited. Only arithmetic, a write of the status word or an exit changes the flags.
-- Either set can finish a 64-bit sum or difference that the other began. A set that reads its status word and later writes it back gets the same flags.
-- Each instruction is decoded with the size that ISA.md gives it, and each jump and call with its target. A taken jump, a call, a return and an interrupt arrive at their target, in the set that its top bit selects, except that a return to the host ends its call.
-- A return resumes just after its call, in the caller's set, if the word that the call pushed is on top of the stack.
-- The interrupt that's due is the most urgent pending one, if interrupts are enabled and it's more urgent than every running handler. Its exit restores the set, the address and the flags that were interrupted, and enables interrupts. No other instruction can change what was saved.
-- No instruction that one set's decoder produces changes a register that only the other set can name.
-- A crossing changes no register, apart from the 4 by which a call or a return moves sp. It's counted once, under its direction and cause, and nothing else is. It costs its direction's price, and a flag translation's too if the carry reads differently on the other side, except at an interrupt's exit.
-- An instruction faults just if it's illegal or misaligned, reaches outside memory, pushes outside a call's own stack, or exits when no handler is running. It then changes nothing.
+`stet prove --list-claims` prints every claim in full.
 
 ## What's only tested
-The rules above are proved of instructions once they're decoded, and the plain processor uses the package's own decoders and core. So it's only tested that each opcode stands for the operation, registers and condition that ISA.md gives it: that `rfe` is an exit, say, or that `bhi` tests for unsigned order. Apart from those rules, so is what each operation computes, and which fault is reported for code that can't be decoded. So are the default prices, and the bytes and messages that the assembler produces.
+The plain processor uses the package's own decoders and core. So it's only tested that each opcode stands for the operation, registers and condition that ISA.md gives it: that `rfe` is an exit, say, or that `bhi` tests for unsigned order. Apart from the rules above, so is what each operation computes, and which fault is reported for code that can't be decoded. So are the default prices.
 
-Linking is proved of modules once they're assembled. So it's only tested that a module has the bytes, labels and open fields that its source asks for, including those of `.inst`. So are which links are refused and with what reason, the entry when nothing names one, the zero for a line with no handler, the map's source lines, and which bytes `from_bytes` refuses. Random modules are linked beside a model that lays them out by itself, and pastes them into one source with numbers for labels. The memory that reading and refusing take was only measured by hand.
+The bytes and the messages that the assembler produces are only tested, including those of `.inst`. Linking is proved of modules once they're assembled, so it's only tested that a module has the bytes, labels and open fields that its source asks for. It's also only tested that a linked `li` of a label keeps its first word's opcode and register. So are which links are refused and why, the entry when nothing names one, the zero for a line with no handler, the map's source lines, and which bytes `from_bytes` refuses. The memory that reading and refusing take was only measured by hand.
 
-The processor's main test runs random images, which fault, overwrite their own code and take interrupts, beside an independent model that has two separate processors and copies its registers at each crossing. It runs them both packed into a small memory and spread out so that their addresses collide in the cache. Another test mixes the host's calls in with those runs, with and without stacks of their own.
+The main tests use two independent *models*. Random images, which fault, overwrite their own code, take interrupts and are called by the host, run beside a model that has two separate processors and copies its registers at each crossing. Random modules are linked beside a model that lays them out by itself, and pastes them into one source with numbers for labels.
+
+## Where things are
+- duocore.stet is all that a host imports. machine.stet loads, runs and calls a program, and feed.stet is its run loop.
+- core/ has the one core, and sets/ has the two decoders and their cache.
+- assembler/ has the assembler and the linker.
+- proved/, proved.stet and assembler/link_rules.stet only serve proofs, and never run. Stet itself writes proofs/ and saved/.
+- tests/ has the tests that use the package as a host would, and a module's own tests are beside it. test/ runs the largest inputs, and demo/ and bench/ are programs.
+
+To check a change, run `stet prove --thorough`, and then `stet test --thorough --scripts`.
 
 ## Speed
 On one server core, bench/main.stet measures 400 to 500 million instructions a second in either set, and 200 to 300 million in code that crosses every few instructions. The host's call of a short routine takes about 35 ns.
