@@ -158,7 +158,7 @@ inline fn execute_current(edit cpu: Cpu, op: Op) -> Flow {
   prove stepped.cpu == plain.bare(cpu)
   prove stepped.counts == plain.counts_of(cpu.tally)
       .plus(instructions(before.cpu.pc.isa, Int(flow is not :halted))) by {
-    cases op.action
+    cases cpu.pc.isa == before.cpu.pc.isa  // Only a crossing changes the tally here.
   }
 
   flow
